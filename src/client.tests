@@ -1,0 +1,46 @@
+// A sales program for the tests that run the real main on a simulated network, disk and clock.
+import json { RawJson }
+import server/scenarios { write_bytes }
+
+// Sends text on the named connection, which stays open, and returns the lines that then arrive.
+pub fn send(connection: Str, text: Str) -> List<Text> {
+  write_bytes(connection, text, 2s).bytes().utf8_lossy().lines().map(line => "{line}")
+}
+
+pub fn request(id: Int, method: Str, params: Str) -> Text {
+  `{"jsonrpc":"2.0","id":` + "{id}" + `,"method":"` + method + `","params":` + params + "}\n"
+}
+
+// Returns the JSON at a path such as "params.recipe.liters", or "" if there's nothing there.
+pub fn field(message: Str, path: Str) -> Text {
+  var value = "{message}"
+  for step in path.split('.') {
+    value = if step.to_int() is some(index) {
+      json.try_decode<List<RawJson>>(value)?.get(index)?.json() else return ""
+    } else {
+      json.try_decode<Map<Text, RawJson>>(value)?.get(step)?.json() else return ""
+    }
+  }
+
+  value
+}
+
+// Makes a call that's answered at once. Returns its result, or "error" and a code.
+pub fn call(connection: Str, method: Str, params: Str = `{}`) -> Text {
+  [response] = send(connection, request(1, method, params)) else return "no single response"
+  code = field(response, "error.code")
+  if code.is_empty() { field(response, "result") } else { "error {code}" }
+}
+
+// Every tank in these tests has the same fruitiness and harvest.
+pub fn tank(name: Str, liters: Int, acidity: Str, cost: Str) -> Text {
+  `{"tank":"`
+    + name
+    + `","liters":`
+    + "{liters}"
+    + `,"oil":{"acidity":`
+    + acidity
+    + `,"fruitiness":5.00,"harvest":2026.00,"cost":`
+    + cost
+    + "}}"
+}
