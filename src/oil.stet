@@ -1,6 +1,7 @@
 // What's measured about oil, and the limits on those numbers.
 import json { Json }
 
+pub const max_tanks = 200
 pub const max_liters = 10_000_000
 
 pub type Liters = Int where 0 <= it <= max_liters
@@ -16,7 +17,8 @@ fn is_name(text: Str) -> Bool {
 
 // Measurements are exact decimals, so that a limit is never met or missed by a rounding error.
 pub type Hundredths = Decimal(2)
-pub type Level = Hundredths where 0 <= it <= 10_000
+pub const max_level: Hundredths = 10_000
+pub type Level = Hundredths where 0 <= it <= max_level
 
 pub type Acidity = Hundredths where 0 <= it <= 100      // percent of free fatty acids
 pub type Fruitiness = Hundredths where 0 <= it <= 10    // a tasting panel's score
@@ -25,3 +27,15 @@ pub type Harvest = Hundredths where 1900 <= it <= 2200  // a year, with a fracti
 // The cost is for one liter.
 pub data Oil { acidity: Acidity, fruitiness: Fruitiness, harvest: Harvest, cost: Level }
 pub Oil is Json
+
+pub type Property = acidity | fruitiness | harvest | cost
+pub Property is Json
+
+pub fn Oil.level(self, property: Property) -> Level {
+  match property {
+    :acidity => @acidity
+    :fruitiness => @fruitiness
+    :harvest => @harvest
+    :cost => @cost
+  }
+}

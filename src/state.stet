@@ -4,11 +4,11 @@ import server/store
 import ./oil { Liters, Name, Oil }
 import ./refusal { Refusal }
 
-pub const max_tanks = 200
-
 pub data Tank { liters: Liters, oil: Oil }
 
-pub type State { pub readonly tanks: store.Table<Name, Tank> = store.Table(max_rows: max_tanks) }
+pub type State {
+  pub readonly tanks: store.Table<Name, Tank> = store.Table(max_rows: oil.max_tanks),
+}
 
 pub State is store.Tables
 
@@ -19,7 +19,7 @@ pub State is saved_state.Stored {
 }
 
 // Adds a tank, or says what one now holds.
-pub fn State.set_tank(edit self, name: Name, liters: Liters, oil: Oil) {
-  if not @tanks.has(name) and @tanks.size() >= max_tanks { fail Refusal.too_many_tanks }
-  @tanks.put(name, Tank { liters, oil })
+pub fn State.set_tank(edit self, name: Name, liters: Liters, contents: Oil) {
+  if not @tanks.has(name) and @tanks.size() >= oil.max_tanks { fail Refusal.too_many_tanks }
+  @tanks.put(name, Tank { liters, oil: contents })
 }

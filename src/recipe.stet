@@ -1,0 +1,72 @@
+// A recipe, and the exact check that every one has to pass. The search for recipes uses floats and
+// isn't trusted, since this is the only module that can make a Recipe.
+must not panic
+
+import server/store
+import ./oil { Hundredths, Name, Oil, Property }
+import ./target { Range, Target, Volume }
+
+// Whole liters from one tank, and the oil that it held when the recipe was planned.
+pub data Draw { tank: Name, liters: Volume, oil: Oil }
+pub type Draws = List<Draw> where it.size <= oil.max_tanks
+
+pub type Recipe { pub readonly target: Target, pub readonly draws: Draws }
+  // **Recipes** add up to their target's volume, and are inside all of its ranges.
+  claim meets(@draws, @target)
+
+pub Recipe is Equal
+pub Recipe is store.Row
+
+spec fn meets(draws: [Draw], target: Target) -> Bool {
+  draws.sum(draw => draw.liters) == target.liters
+    and averages_within(
+      draws.sum(draw => draw.liters * draw.oil.acidity.units),
+      target.liters,
+      target.acidity,
+    )
+    and averages_within(
+      draws.sum(draw => draw.liters * draw.oil.fruitiness.units),
+      target.liters,
+      target.fruitiness,
+    )
+    and averages_within(
+      draws.sum(draw => draw.liters * draw.oil.harvest.units),
+      target.liters,
+      target.harvest,
+    )
+    and averages_within(
+      draws.sum(draw => draw.liters * draw.oil.cost.units),
+      target.liters,
+      target.cost,
+    )
+}
+
+// Whether total / liters is in the range, with no division that could round.
+spec fn averages_within(total: Int, liters: Int, range: Range) -> Bool {
+  (if range.min is some(least) { total >= least.units * liters } else { true })
+    and (if range.max is some(most) { total <= most.units * liters } else { true })
+}
+
+pub fn Recipe.of(target: Target, draws: Draws) -> Recipe? {
+  claim (result is not none) == meets(draws, target)
+  claim if result is some(recipe) { recipe.target == target and recipe.draws == draws }
+
+  if draws.sum(draw => draw.liters) != target.liters { return none }
+  for property in Property.all {
+    range = target.range(property)
+    total = weighted_total(draws, property)
+    if total < range.low().units * target.liters { return none }
+    if total > range.high().units * target.liters { return none }
+  }
+
+  Recipe { target, draws }
+}
+
+// The sum of a property over every liter, in hundredths.
+fn weighted_total(draws: Draws, property: Property) -> Int {
+  draws.sum(draw => draw.liters * draw.oil.level(property).units)
+}
+
+pub fn Recipe.total(self, property: Property) -> Int { weighted_total(@draws, property) }
+
+pub fn Recipe.total_cost(self) -> Hundredths { Hundredths.units(@total(:cost)) }

@@ -1,0 +1,38 @@
+import ./samples { mild, sharp }
+
+fn mix(mild_liters: Volume, sharp_liters: Volume) -> Draws {
+  [
+    Draw { tank: "mild", liters: mild_liters, oil: mild },
+    Draw { tank: "sharp", liters: sharp_liters, oil: sharp },
+  ]
+}
+
+test "a recipe has to add up to its volume" {
+  liters = each(9, 10, 11)
+  expect (Recipe.of(Target { liters }, mix(4, 6)) is not none) == (liters == 10)
+  expect Recipe.of(Target { liters }, []) is none
+}
+
+test "both ends of a range are included" {
+  target = Target {
+    liters: 10,
+    acidity: Range { min: 0.50, max: 0.50 },
+    fruitiness: Range { min: 4.50, max: 4.50 },
+    harvest: Range { min: 2025.50, max: 2025.50 },
+    cost: Range { min: 6.50, max: 6.50 },
+  }
+
+  expect Recipe.of(target, mix(5, 5))?.total_cost() == 65.00
+}
+
+test "one liter in ten million is enough to miss a limit" {
+  liters = 10_000_000
+  target = each(
+    Target { liters, acidity: Range { max: 0.50 } },
+    Target { liters, fruitiness: Range { max: 4.50 } },
+    Target { liters, harvest: Range { min: 2025.50 } },
+    Target { liters, cost: Range { min: 6.50 } },
+  )
+  expect Recipe.of(target, mix(5_000_000, 5_000_000)) is not none
+  expect Recipe.of(target, mix(4_999_999, 5_000_001)) is none
+}
