@@ -1,0 +1,175 @@
+// Finds cheap whole amounts by branch and bound. Floats guide the search, but an answer is only
+// taken after an exact test.
+import ./simplex { Basis, Interval, Program, Vertex }
+
+// A float's bound on a cost may be this far above the true one.
+const cost_error = 0.01
+
+// The sum of each amount times its weight has to be from `low` to `high`.
+pub data Limit { weights: List<Int>, low: Int, high: Int }
+
+// Choose an amount of each source, from 0 to its stock, so that they add up to `total`.
+pub data Problem { total: Int, stocks: List<Int>, costs: List<Int>, limits: List<Limit> }
+  where costs.size == stocks.size and limits.all(limit => limit.weights.size == stocks.size)
+
+pub type Goal = any_answer | cheapest
+
+// Work is counted in pivots and not in time, so that the same problem gets the same answer.
+pub data Budget { pivots: Int }
+
+// With `gave_up`, the budget ran out first, and there may be an answer.
+pub type Outcome<T> = found(T) | impossible | gave_up
+
+// If the budget runs out, this returns the cheapest answer so far.
+pub fn Problem.solve(self, goal: Goal, edit budget: Budget) -> Outcome<List<Int>> {
+  problem = @reduced() else return :impossible
+  program = problem.without_rounding()
+  var best: Answer? = none, is_complete = true, open = Heap<Node>()
+  open.push(Node { least_cost: 0, narrowed: Map(), basis: program.first_basis() }, goes_before)
+  while open.pop(goes_before) is some(node) {
+    if best is some(answer) and (goal is :any_answer or answer.cost <= node.least_cost) { break }
+    if budget.pivots <= 0 {
+      is_complete = false
+      break
+    }
+
+    bounds = problem.bounds_at(node)
+    var pivots = 0
+    outcome = program.solve(bounds, node.basis, edit pivots)
+    budget.pivots -= pivots
+    if outcome is :stalled { is_complete = false }
+    :optimal(vertex) = outcome else continue
+
+    amounts = round_to_total(vertex.values, problem.total)
+    if problem.allows(amounts) {
+      cost = dot(problem.costs, amounts)
+      if best is not some(answer) or cost < answer.cost { best = Answer { amounts, cost } }
+    }
+
+    for child in take branches(node, bounds, vertex) { open.push(child, goes_before) }
+  }
+
+  if best is some(answer) { return :found(answer.amounts) }
+  if is_complete { :impossible } else { :gave_up }
+}
+
+// Returns false if not even fractional amounts would do. Then no whole ones would either.
+pub fn Problem.may_be_solvable(self) -> Bool {
+  if @stocks.sum() < @total { return false }
+  program = @without_rounding()
+  bounds = @stocks.map(stock => interval(0, stock))
+  var pivots = 0
+  program.solve(bounds, program.first_basis(), edit pivots) is not :infeasible
+}
+
+data Answer { amounts: List<Int>, cost: Int }
+
+fn Problem.allows(self, amounts: [Int]) -> Bool {
+  amounts.sum() == @total
+    and (every i in 0..amounts.size { 0 <= amounts[i] <= @stocks[i] })
+    and @limits.all(limit => limit.low <= dot(limit.weights, amounts) <= limit.high)
+}
+
+// ## Preparing the problem
+
+// Returns a problem with the same answers and smaller numbers, or none if it plainly has no answer.
+// Dividing a limit by its weights' common factor rounds its ends inward, which the search might
+// take forever to learn. For example, harvests only differ by whole years.
+fn Problem.reduced(self) -> Problem? {
+  if @stocks.sum() < @total { return none }
+  var limits = List<Limit>()
+  for limit in @limits {
+    Steps { base, size, counts } = in_steps(limit.weights)
+    most = (counts.max() else 0) * @total
+    low = max((limit.low - base * @total).ceil_div(size), 0)
+    high = min((limit.high - base * @total).floor_div(size), most)
+    if low > high { return none }
+    if low > 0 or high < most { limits.push(Limit { weights: counts, low, high }) }
+  }
+
+  Problem { ..self, costs: in_steps(@costs).counts, limits }
+}
+
+// Each number is `base + size * count`.
+data Steps { base: Int, size: Int, counts: List<Int> }
+
+fn in_steps(numbers: [Int]) -> Steps {
+  base = numbers.min() else 0
+  var factor = 0
+  for number in numbers { factor = factor.gcd(number - base) }
+  size = max(factor, 1)
+  Steps { base, size, counts: numbers.map(number => (number - base) / size) }
+}
+
+fn Problem.without_rounding(self) -> Program {
+  volume = Limit { weights: List.filled(@stocks.size, 1), low: @total, high: @total }
+  Program { costs: @costs.map(cost => F64(cost)), rows: ([volume] + @limits).map(scaled_row) }
+}
+
+fn scaled_row(limit: Limit) -> simplex.Row {
+  scale = F64(max(limit.weights.max() else 1, 1))
+  simplex.Row {
+    weights: limit.weights.map(weight => F64(weight) / scale),
+    allowed: Interval { low: F64(limit.low) / scale, high: F64(limit.high) / scale },
+  }
+}
+
+// ## The tree
+
+// The part of the problem in which some amounts have narrower bounds.
+data Node { least_cost: Int, depth: Int = 0, narrowed: Map<Size, Interval>, basis: Basis }
+
+// Going deeper among ties reaches an answer, where going wider could list equal costs forever.
+fn goes_before(a: Node, b: Node) -> Bool { (a.least_cost, -a.depth) < (b.least_cost, -b.depth) }
+
+fn Problem.bounds_at(self, node: Node) -> List<Interval> {
+  var bounds = @stocks.map(stock => interval(0, stock))
+  for source, narrowed in node.narrowed { bounds[source] = narrowed }
+  bounds
+}
+
+// Splits a node at the amount that's furthest from whole. That's done even if they all look whole,
+// since the exact test may have disagreed. If it didn't, the children cost too much to be visited.
+fn branches(node: Node, bounds: [Interval], vertex: Vertex) -> List<Node> {
+  var chosen: Size? = none, furthest = -1.0
+  for source, value in vertex.values {
+    distance = (value - value.round()).abs()
+    if bounds[source].low < bounds[source].high and distance > furthest {
+      chosen = source
+      furthest = distance
+    }
+  }
+
+  source = chosen else return []
+  Interval { low, high } = bounds[source]
+  split = vertex.values[source].floor().clamp(low, high - 1.0)
+  least_cost = max(node.least_cost, whole((vertex.cost - cost_error).ceil()))
+  [Interval { low, high: split }, Interval { low: split + 1.0, high }].map(half => {
+    var narrowed = copy node.narrowed
+    narrowed[source] = half
+    Node { least_cost, depth: node.depth + 1, narrowed, basis: vertex.basis }
+  })
+}
+
+// Rounds down, and then gives what's left to the amounts that lost the most.
+fn round_to_total(values: [F64], total: Int) -> List<Int> {
+  var amounts = values.map(value => whole(value.floor()))
+  var rounded = List<Size>()
+  for source, value in values {
+    if value != value.floor() { rounded.push(source) }
+  }
+
+  rounded.sort_by(source => values[source].floor() - values[source])
+  for source in rounded.first_items(max(total - amounts.sum(), 0)) { amounts[source] += 1 }
+  amounts
+}
+
+fn interval(low: Int, high: Int) -> Interval { Interval { low: F64(low), high: F64(high) } }
+
+fn whole(value: F64) -> Int { value.to_int() else panic("a vertex is inside its bounds") }
+
+fn dot(weights: [Int], amounts: [Int]) -> Int {
+  var total = 0
+  for i, weight in weights { total += weight * amounts[i] }
+  total
+}
