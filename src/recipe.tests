@@ -1,11 +1,4 @@
-import ./samples { mild, sharp }
-
-fn mix(mild_liters: Volume, sharp_liters: Volume) -> Draws {
-  [
-    Draw { tank: "mild", liters: mild_liters, oil: mild },
-    Draw { tank: "sharp", liters: sharp_liters, oil: sharp },
-  ]
-}
+import ./samples { mix }
 
 test "a recipe has to add up to its volume" {
   liters = each(9, 10, 11)

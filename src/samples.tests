@@ -1,5 +1,38 @@
-// Oils and recipes that several modules' tests use.
-import ./oil { Oil }
+// Oils and cellars that several modules' tests use.
+import random
+import ./oil { Hundredths, Oil }
+import ./recipe { Draw, Draws, Recipe }
+import ./target { Volume }
 
 pub const mild = Oil { acidity: 0.20, fruitiness: 3, harvest: 2026, cost: 8 }
 pub const sharp = Oil { acidity: 0.80, fruitiness: 6, harvest: 2025, cost: 5 }
+
+pub fn mix(mild_liters: Volume, sharp_liters: Volume) -> Draws {
+  [
+    Draw { tank: "mild", liters: mild_liters, oil: mild },
+    Draw { tank: "sharp", liters: sharp_liters, oil: sharp },
+  ]
+}
+
+pub fn summary(recipe: Recipe) -> Text {
+  recipe.draws.map(draw => "{draw.liters} {draw.tank}").join(", ")
+}
+
+// Better oil tends to cost more, so the limits and the cost pull against each other.
+pub fn random_stock(edit rng: random.Rng, tanks: Size, most_liters: Volume) -> Draws {
+  List.filled_by(tanks, i => {
+    acidity = 10 + rng.below(90)
+    fruitiness = 100 + rng.below(700)
+    age = rng.below(3)
+    Draw {
+      tank: "t{i}",
+      liters: 1 + rng.below(most_liters),
+      oil: Oil {
+        acidity: Hundredths.units(acidity),
+        fruitiness: Hundredths.units(fruitiness),
+        harvest: Hundredths.units(100 * (2026 - age)),
+        cost: Hundredths.units(700 - 3 * acidity + fruitiness / 3 - 50 * age + rng.below(100)),
+      },
+    }
+  })
+}
