@@ -1,0 +1,49 @@
+import random
+import ./oil { Hundredths }
+import ./samples { mix, random_stock, summary }
+import ./target { Range }
+
+// ## A smaller volume
+
+test "the smaller volume is as much as the scarce oil allows" {
+  wanted = Target { liters: 100, acidity: Range { max: 0.40 } }
+  recipe = smaller_volume(mix(21, 100), wanted) else panic("there's no recipe")
+  expect summary(recipe) == "21 mild, 10 sharp"
+  expect recipe.target == Target { ..wanted, liters: 31 }
+}
+
+test "it goes past volumes that whole liters can't meet" {
+  // This takes exactly 1 part in 60 of the sharp oil.
+  wanted = Target { liters: 1_019, acidity: Range { min: 0.21, max: 0.21 } }
+  expect smaller_volume(mix(5_000, 5_000), wanted).map(summary) == "944 mild, 16 sharp"
+}
+
+test "no volume helps if every tank is outside a range" {
+  expect smaller_volume(mix(50, 50), Target { liters: 10, acidity: Range { max: 0.19 } }) is none
+}
+
+fn random_range(edit rng: random.Rng, least: Int, spread: Size) -> Range {
+  if rng.below(3) == 0 { return Range {} }
+  low = least + rng.below(spread)
+  Range { min: Hundredths.units(low), max: Hundredths.units(low + rng.below(spread)) }
+}
+
+fn random_target(edit rng: random.Rng) -> Target {
+  Target {
+    liters: 1 + rng.below(20),
+    acidity: random_range(edit rng, 10, 60),
+    fruitiness: random_range(edit rng, 100, 450),
+    harvest: random_range(edit rng, 202_400, 150),
+  }
+}
+
+test "no larger volume has a recipe" (seed: u64) {
+  var rng = random.new(seed)
+  stock = random_stock(edit rng, 4, 8)
+  wanted = random_target(edit rng)
+  offered: Int = smaller_volume(stock, wanted)?.target.liters else 0
+  expect offered < wanted.liters
+  for liters in offered + 1..wanted.liters {
+    expect blending.cheapest(stock, Target { ..wanted, liters }) is :impossible
+  }
+}
