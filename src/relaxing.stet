@@ -1,13 +1,16 @@
 // Finds the nearest targets that can be met, for an order that can't.
 import ./blending { Stock }
+import ./oil { Hundredths, Level, Property }
 import ./recipe { Recipe }
 import ./search { Budget, Outcome }
-import ./target { Target, Volume }
+import ./target { Range, Target, Volume }
 
 // A probe only asks whether a target has any recipe. There are many, so each gets less work.
 const pivots_per_probe = 4_000
 const pivots_for_volume = 100_000
 const pivots_to_set_up = 10  // the work in a probe that needs no pivots
+
+// ## A smaller volume
 
 // Returns a cheap recipe for the largest smaller volume that was found to meet the same ranges.
 pub fn smaller_volume(stock: Stock, wanted: Target) -> Recipe? {
@@ -40,6 +43,67 @@ fn largest_fractional_volume(stock: Stock, wanted: Target) -> Int {
 
   possible
 }
+
+// ## Looser ranges
+
+// Returns a cheap recipe for each range that's enough to loosen by itself. If none is, it returns
+// one that loosens several, and keeps closest to the earlier properties.
+pub fn looser_ranges(stock: Stock, wanted: Target) -> List<Recipe> {
+  limited = Property.all.filter(property => wanted.range(property) != Range {})
+  singles = limited.filter_map(property => loosen(stock, wanted, [property]))
+  if not singles.is_empty() { return singles }
+  if loosen(stock, wanted, limited) is some(recipe) { [recipe] } else { [] }
+}
+
+// Drops these properties' ranges, and then brings each back in turn, as far as it will go.
+fn loosen(stock: Stock, wanted: Target, properties: [Property]) -> Recipe? {
+  var target = wanted, pivots = 0
+  for property in properties { target = target.with_range(property, Range {}) }
+  :found(first) = probe(stock, target, edit pivots) else return none
+
+  var best = first
+  for property in properties {
+    range = wanted.range(property)
+    var too_little = -1
+    while miss(best, property, range) - too_little > 1 {
+      widening = (too_little + miss(best, property, range)) / 2
+      match probe(stock, target.with_range(property, range.widened(widening)), edit pivots) {
+        :found(recipe) => best = recipe
+        :impossible | :gave_up => too_little = widening
+      }
+    }
+
+    target = target.with_range(property, stretched(range, best, property))
+  }
+
+  fitted(cheapened(stock, fitted(best, wanted)), wanted)
+}
+
+// How many hundredths the range has to widen by to hold the recipe.
+fn miss(recipe: Recipe, property: Property, range: Range) -> Int {
+  needed = stretched(range, recipe, property)
+  max(range.low() - needed.low(), needed.high() - range.high()).units
+}
+
+fn stretched(range: Range, recipe: Recipe, property: Property) -> Range {
+  total = recipe.total(property)
+  range.stretched_to(
+    Level(Hundredths.units(total.floor_div(recipe.target.liters))),
+    Level(Hundredths.units(total.ceil_div(recipe.target.liters))),
+  )
+}
+
+// The same draws, for a target that loosens only the ends of ranges that they miss.
+fn fitted(recipe: Recipe, wanted: Target) -> Recipe {
+  var target = wanted
+  for property in Property.all {
+    target = target.with_range(property, stretched(wanted.range(property), recipe, property))
+  }
+
+  Recipe.of(target, recipe.draws) else panic("each range was stretched to hold the recipe")
+}
+
+// ## Searches
 
 // Adds its work to `pivots`.
 fn probe(stock: Stock, target: Target, edit pivots: Int) -> Outcome<Recipe> {

@@ -1,7 +1,5 @@
 import random
-import ./oil { Hundredths }
 import ./samples { mix, random_stock, summary }
-import ./target { Range }
 
 // ## A smaller volume
 
@@ -45,5 +43,58 @@ test "no larger volume has a recipe" (seed: u64) {
   expect offered < wanted.liters
   for liters in offered + 1..wanted.liters {
     expect blending.cheapest(stock, Target { ..wanted, liters }) is :impossible
+  }
+}
+
+// ## Looser ranges
+
+fn loosened(stock: Stock, wanted: Target) -> List<Target> {
+  looser_ranges(stock, wanted).map(recipe => recipe.target)
+}
+
+test "only the end that's in the way moves, and no further than it has to" {
+  wanted = Target { liters: 100, acidity: Range { min: 0.10, max: 0.40 }, cost: Range { max: 9 } }
+  expect loosened(mix(21, 100), wanted)
+    == [Target { ..wanted, acidity: Range { min: 0.10, max: 0.68 } }]
+}
+
+test "when two ranges conflict, either can give way" {
+  wanted = Target { liters: 100, acidity: Range { max: 0.35 }, fruitiness: Range { min: 4.50 } }
+  expect loosened(mix(100, 100), wanted) == [
+    Target { ..wanted, acidity: Range { max: 0.50 } },
+    Target { ..wanted, fruitiness: Range { min: 3.75 } },
+  ]
+}
+
+test "when one isn't enough, several give way, and acidity the least" {
+  wanted = Target { liters: 10, acidity: Range { max: 0.10 }, fruitiness: Range { min: 9 } }
+  expect loosened(mix(100, 100), wanted)
+    == [Target { liters: 10, acidity: Range { max: 0.20 }, fruitiness: Range { min: 3 } }]
+}
+
+test "no range helps if there's too little oil" {
+  expect loosened(mix(4, 5), Target { liters: 10, acidity: Range { max: 0.10 } }) == []
+}
+
+test "enough oil always gives a looser target, and none could be a hundredth tighter" (seed: u64) {
+  var rng = random.new(seed)
+  stock = random_stock(edit rng, 4, 8)
+  wanted = random_target(edit rng)
+  targets = loosened(stock, wanted)
+  expect targets.is_empty() == (stock.sum(free => free.liters) < wanted.liters)
+  for target in targets {
+    expect target.liters == wanted.liters
+    for property in Property.all {
+      (asked, offered) = (wanted.range(property), target.range(property))
+      expect offered.low() <= asked.low() and offered.high() >= asked.high()
+      if offered == asked { continue }
+      tighter = if offered.low() < asked.low() {
+        Range { ..offered, min: offered.low() + 0.01 }
+      } else {
+        Range { ..offered, max: offered.high() - 0.01 }
+      }
+
+      expect blending.cheapest(stock, target.with_range(property, tighter)) is :impossible
+    }
   }
 }

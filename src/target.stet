@@ -1,6 +1,6 @@
 // What an order asks for: a volume, and an acceptable range for each property.
 import json { Json }
-import ./oil { Level, Property }
+import ./oil { Hundredths, Level, Property }
 
 pub type Volume = Int where 1 <= it <= oil.max_liters
 
@@ -29,4 +29,27 @@ pub fn Target.range(self, property: Property) -> Range {
     :harvest => @harvest
     :cost => @cost
   }
+}
+
+pub fn Target.with_range(self, property: Property, range: Range) -> Target {
+  match property {
+    :acidity => Target { ..self, acidity: range }
+    :fruitiness => Target { ..self, fruitiness: range }
+    :harvest => Target { ..self, harvest: range }
+    :cost => Target { ..self, cost: range }
+  }
+}
+
+// Moves each end out by this many hundredths, or as far as a level can go.
+pub fn Range.widened(self, by: Size) -> Range {
+  step = Hundredths.units(by)
+  Range {
+    min: @min.map(least => Level(max(least - step, 0))),
+    max: @max.map(most => Level(min(most + step, oil.max_level))),
+  }
+}
+
+// The narrowest range that holds both this one and the levels from `low` to `high`.
+pub fn Range.stretched_to(self, low: Level, high: Level) -> Range {
+  Range { min: @min.map(least => min(least, low)), max: @max.map(most => max(most, high)) }
 }
