@@ -1,0 +1,89 @@
+// What a caller is offered for an order, and what their answer agrees to.
+import json { Json }
+import ./blending { Stock }
+import ./recipe { Recipe }
+import ./relaxing
+import ./target { Target, Volume }
+
+// With `search_limit`, a recipe for the order may exist, but none was found in time.
+pub type Shortfall = impossible | search_limit
+pub Shortfall is Json
+
+pub type Terms = as_ordered(Recipe) | relaxed(reason: Shortfall, alternatives: List<Recipe>)
+
+pub type Offer { pub readonly wanted: Target, pub readonly terms: Terms }
+  // A recipe that's offered as ordered is for exactly the order's volume and ranges.
+  claim if @terms is :as_ordered(recipe) { recipe.target == @wanted }
+
+// Returns none if there's no oil to offer.
+pub fn Offer.plan(stock: Stock, wanted: Target) -> Offer? {
+  claim if result is some(offer) { offer.wanted == wanted }
+
+  reason: Shortfall = match blending.cheapest(stock, wanted) {
+    :found(recipe) => return Offer { wanted, terms: :as_ordered(recipe) }
+    :impossible => :impossible
+    :gave_up => :search_limit
+  }
+
+  alternatives = alternatives_to(stock, wanted)
+  if alternatives.is_empty() { return none }
+
+  // The search for looser ranges can come across a recipe that the first search gave up on.
+  for recipe in alternatives {
+    if recipe.target == wanted { return Offer { wanted, terms: :as_ordered(recipe) } }
+  }
+
+  Offer { wanted, terms: :relaxed(reason, alternatives) }
+}
+
+fn alternatives_to(stock: Stock, wanted: Target) -> List<Recipe> {
+  // If there's too little oil for any range to help, both the volume and the ranges give way.
+  liters = Volume.of(min(wanted.liters, stock.sum(free => free.liters))) else return []
+  var alternatives = List<Recipe>()
+  if relaxing.smaller_volume(stock, wanted) is some(recipe) { alternatives.push(recipe) }
+  for recipe in relaxing.looser_ranges(stock, Target { ..wanted, liters }) {
+    if alternatives.all(other => other.target != recipe.target) { alternatives.push(recipe) }
+  }
+
+  alternatives
+}
+
+pub fn Offer.recipes(self) -> List<Recipe> {
+  match @terms {
+    :as_ordered(recipe) => [recipe]
+    :relaxed(_, alternatives) => alternatives
+  }
+}
+
+// ## The caller's answer
+
+pub type Answer = accept | choose(Int) | decline
+
+// Only `Offer.accepted_by` makes one, and oil can't be reserved without it.
+pub type Accepted { pub readonly wanted: Target, pub readonly recipe: Recipe }
+
+pub fn Offer.accepted_by(self, answer: Answer) -> Accepted? {
+  // **Agreement.** A recipe for anything but the order itself is the one that the caller picked.
+  claim if result is some(accepted) and accepted.recipe.target != @wanted {
+    answer is :choose(index)
+      and @terms is :relaxed(_, alternatives)
+      and alternatives.get(index) == accepted.recipe
+  }
+
+  claim if result is some(accepted) { accepted.wanted == @wanted }
+
+  // Declining takes nothing, and a yes is never lost.
+  claim if answer is :decline { result is none }
+  claim if answer is :accept and @terms is :as_ordered(recipe) { result?.recipe == recipe }
+  claim if answer is :choose(index) and @terms is :relaxed(_, alternatives) {
+    result?.recipe == alternatives.get(index)
+  }
+
+  recipe = match (@terms, answer) {
+    (:as_ordered(recipe), :accept) => recipe
+    (:relaxed(_, alternatives), :choose(index)) => try alternatives.get(index)
+    else => return none
+  }
+
+  Accepted { wanted: @wanted, recipe }
+}
