@@ -28,6 +28,8 @@ pub type Harvest = Hundredths where 1900 <= it <= 2200  // a year, with a fracti
 pub data Oil { acidity: Acidity, fruitiness: Fruitiness, harvest: Harvest, cost: Level }
 pub Oil is Json
 
+pub fn Oil.is_same_but_for_cost(self, other: Oil) -> Bool { self == Oil { ..other, cost: @cost } }
+
 pub type Property = acidity | fruitiness | harvest | cost
 pub Property is Json
 

@@ -1,6 +1,11 @@
-// The reasons that a well-formed call can fail. A case's name and code are part of the protocol.
+// The reasons that a well-formed call can fail. A case's code is part of the protocol.
 
-pub table Refusal | code: Int | message: Str {
-  storage_failed  | 1         | "the change may or may not have been saved"
-  too_many_tanks  | 2         | "there's no room for another tank"
+pub table Refusal       | code: Int | message: Str {
+  storage_failed        | 1         | "the change may or may not have been saved"
+  too_many_tanks        | 2         | "there's no room for another tank"
+  no_such_tank          | 3         | "there's no such tank"
+  oil_reserved          | 4         | "that oil is reserved"
+  no_such_order         | 5         | "that order has no reservation"
+  order_exists          | 6         | "that order already has a reservation for another target"
+  too_many_reservations | 7         | "there's no room for another reservation"
 }

@@ -1,13 +1,24 @@
-// The saved data, and the rules that every change to it has to follow.
+// The saved data, and the rules that every change to it has to follow. A change edits a draft,
+// which is discarded if it fails, so a method doesn't have to undo its earlier edits.
 import server/saved_state
 import server/store
+import ./blending { Stock }
+import ./offer { Accepted }
 import ./oil { Liters, Name, Oil }
+import ./recipe { Draw, Recipe }
 import ./refusal { Refusal }
+import ./tank { Tank }
+import ./target { Target }
 
-pub data Tank { liters: Liters, oil: Oil }
+const max_reservations = 10_000
+
+// `wanted` is the order as it was sent, and the recipe's target is what the caller agreed to.
+pub data Reservation { wanted: Target, recipe: Recipe }
 
 pub type State {
   pub readonly tanks: store.Table<Name, Tank> = store.Table(max_rows: oil.max_tanks),
+  pub readonly reservations: store.Table<Name, Reservation> =
+    store.Table(max_rows: max_reservations),
 }
 
 pub State is store.Tables
@@ -15,11 +26,103 @@ pub State is store.Tables
 pub const database = saved_state.Database<State>.new()
 
 pub State is saved_state.Stored {
-  fn rules(_before: State, _after: State, edit _tx: saved_state.Tx) {}
+  // This runs after every change, and nothing is saved if a rule is broken.
+  fn rules(before: State, after: State, edit tx: saved_state.Tx) {
+    tx.guard_rule("a tank's reserved liters are what its orders take", totals_match(before, after))
+    tx.guard_rule("reserved oil stays the same oil", keeps_reserved_oil(before, after))
+  }
 }
+
+fn totals_match(before: State, after: State) -> Bool {
+  var unexplained = Map<Name, Int>()
+  _ = after.tanks.all_changes(before.tanks, (name, old_tank, new_tank) => {
+    unexplained[name] = (new_tank?.reserved else 0) - (old_tank?.reserved else 0)
+    true
+  })
+
+  _ = after.reservations.all_changes(before.reservations, (_, removed, added) => {
+    for draw in removed?.recipe.draws else [] {
+      unexplained.get_or_insert(draw.tank, 0) += draw.liters
+    }
+
+    for draw in added?.recipe.draws else [] {
+      unexplained.get_or_insert(draw.tank, 0) -= draw.liters
+    }
+
+    true
+  })
+
+  unexplained.all((_, liters) => liters == 0)
+}
+
+fn keeps_reserved_oil(before: State, after: State) -> Bool {
+  after.tanks.all_changes(before.tanks, (_, old_tank, new_tank) => {
+    if old_tank is not some(was) or was.reserved == 0 { return true }
+    new_tank is some(now) and now.oil.is_same_but_for_cost(was.oil)
+  })
+}
+
+// ## Tanks
 
 // Adds a tank, or says what one now holds.
 pub fn State.set_tank(edit self, name: Name, liters: Liters, contents: Oil) {
-  if not @tanks.has(name) and @tanks.size() >= oil.max_tanks { fail Refusal.too_many_tanks }
-  @tanks.put(name, Tank { liters, oil: contents })
+  if edit @tanks.get_to_edit(name) is some(existing) { return existing.set(liters, contents) }
+  if @tanks.size() >= oil.max_tanks { fail Refusal.too_many_tanks }
+  @tanks.insert(name, Tank(liters, contents))
+}
+
+pub fn State.remove_tank(edit self, name: Name) {
+  existing = @tanks.get(name) else fail Refusal.no_such_tank
+  if existing.reserved > 0 { fail Refusal.oil_reserved }
+  @tanks.remove(name)
+}
+
+pub fn State.stock(self) -> Stock {
+  @tanks.all().to_list().filter_map(((name, each)) => {
+    Draw { tank: name, liters: try target.Volume.of(each.free()), oil: each.oil }
+  })
+}
+
+pub fn State.can_supply(self, planned: Recipe) -> Bool {
+  planned.draws.all(draw => @tanks.get(draw.tank)?.can_supply(draw) else false)
+}
+
+// ## Reservations
+
+// Returns an order's reservation, so that a caller who missed the response can repeat the order.
+pub fn State.earlier_reservation(self, order: Name, wanted: Target) -> Reservation? {
+  earlier = try @reservations.get(order)
+  if earlier.wanted != wanted { fail Refusal.order_exists }
+  earlier
+}
+
+// Returns none, and changes nothing, if the offer is out of date.
+pub fn State.reserve(edit self, order: Name, accepted: Accepted) -> Reservation? {
+  if @reservations.has(order) or not @can_supply(accepted.recipe) { return none }
+  if @reservations.size() >= max_reservations { fail Refusal.too_many_reservations }
+  for draw in accepted.recipe.draws { @tank_of(draw).reserve(draw) }
+  reservation = Reservation { wanted: accepted.wanted, recipe: accepted.recipe }
+  @reservations.insert(order, reservation)
+  reservation
+}
+
+// Ends a reservation, and frees its oil for other orders.
+pub fn State.release(edit self, order: Name) {
+  for draw in @end_reservation(order).draws { @tank_of(draw).release(draw.liters) }
+}
+
+// Ends a reservation, and takes its oil out of the tanks.
+pub fn State.pour(edit self, order: Name) {
+  for draw in @end_reservation(order).draws { @tank_of(draw).pour(draw.liters) }
+}
+
+fn State.end_reservation(edit self, order: Name) -> Recipe {
+  reservation = @reservations.get(order) else fail Refusal.no_such_order
+  @reservations.remove(order)
+  reservation.recipe
+}
+
+fn State.tank_of(edit self, draw: Draw) -> edit Tank {
+  edit found = @tanks.get_to_edit(draw.tank) else panic("a tank with reserved oil isn't removed")
+  found
 }
