@@ -16,7 +16,9 @@ test "clients share the tanks, which survive a power failure" {
     expect call("cellar", "set_tank", tank("mild", 400, "0.2", "6.5")) == "true"
     power_loss()
     start([])
-    expect call("sales", "tanks") == "[{tank("mild", 400, "0.20", "6.50")}]"
+    expect call("sales", "tanks")
+      == `[{"tank":"mild","liters":400,"reserved":0,`
+        + `"oil":{"acidity":0.20,"fruitiness":5.00,"harvest":2026.00,"cost":6.50}}]`
   })
 }
 
@@ -43,6 +45,18 @@ test "a tank that can't be saved isn't listed" {
     set_disk_fault(:full)
     expect call("cellar", "set_tank", tank("mild", 500, "0.2", "6")) == "error 1"
     expect call("cellar", "tanks") == "[]"
+  })
+}
+
+test "a tank can be removed, and what isn't there is reported" {
+  with_server(() => {
+    expect call("cellar", "set_tank", tank("mild", 500, "0.2", "6")) == "true"
+    expect call("cellar", "remove_tank", `{"tank":"mild"}`) == "true"
+    expect call("cellar", "remove_tank", `{"tank":"mild"}`) == "error 3"
+    expect call("sales", "reservations") == "[]"
+    for method in ["reservation", "release", "pour"] {
+      expect call("sales", method, `{"order":"a"}`) == "error 5"
+    }
   })
 }
 

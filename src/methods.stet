@@ -1,38 +1,45 @@
 // The methods that are answered at once. A write is answered when it's safely on disk.
-import error
 import json { Json }
-import server/rules
 import ./oil { Liters, Name, Oil }
 import ./refusal { Refusal }
 import ./rpc
-import ./state { database, State }
+import ./state { change, database }
+import ./views
 
 data SetTank is Json { tank: Name, liters: Liters, oil: Oil }
-data TankView is Json { tank: Name, liters: Liters, oil: Oil }
+data OneTank is Json { tank: Name }
+data OneOrder is Json { order: Name }
 
 // Returns the line that answers the request.
 pub fn respond(request: rpc.Request) -> Text fails rpc.Error | Refusal {
   match request.method {
+    "tanks" => return rpc.result_line(request.id, views.of_tanks(database.state()))
+    "reservations" => {
+      return rpc.result_line(request.id, database.state().reservations.all().keys())
+    }
+    "reservation" => {
+      order = request.read_params<OneOrder>().order
+      reservation = database.state().reservations.get(order) else fail Refusal.no_such_order
+      return rpc.result_line(request.id, views.of_reservation(order, reservation))
+    }
     "set_tank" => {
       params = request.read_params<SetTank>()
       change(state => state.set_tank(params.tank, params.liters, params.oil))
-      rpc.result_line(request.id, true)
     }
-    "tanks" => rpc.result_line(request.id, tank_views(database.state()))
+    "remove_tank" => {
+      tank = request.read_params<OneTank>().tank
+      change(state => state.remove_tank(tank))
+    }
+    "release" => {
+      order = request.read_params<OneOrder>().order
+      change(state => state.release(order))
+    }
+    "pour" => {
+      order = request.read_params<OneOrder>().order
+      change(state => state.pour(order))
+    }
     else => fail rpc.unknown_method()
   }
-}
 
-fn tank_views(state: State) -> List<TankView> {
-  state.tanks.all()
-    .to_list()
-    .map(((name, tank)) => { TankView { tank: name, liters: tank.liters, oil: tank.oil } })
-}
-
-// Saves all of the edits, or none if they're refused.
-fn change(apply: pure fn(edit State) fails Refusal uses nothing) fails Refusal {
-  database.change(rules.no_caller(), (state, _) => apply(edit state)) catch error.Error(failure) {
-    Log.line("can't save a change: {failure}")
-    fail Refusal.storage_failed
-  }
+  rpc.result_line(request.id, true)
 }

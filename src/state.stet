@@ -1,5 +1,7 @@
 // The saved data, and the rules that every change to it has to follow. A change edits a draft,
 // which is discarded if it fails, so a method doesn't have to undo its earlier edits.
+import error
+import server/rules
 import server/saved_state
 import server/store
 import ./blending { Stock }
@@ -24,6 +26,15 @@ pub type State {
 pub State is store.Tables
 
 pub const database = saved_state.Database<State>.new()
+
+// Returns once all of the edits are on disk. If they're refused, none are saved.
+pub fn change<T: Copy + Owned>(apply: pure fn(edit State) -> T fails Refusal uses nothing) -> T
+    fails Refusal {
+  database.change(rules.no_caller(), (state, _) => apply(edit state)) catch error.Error(failure) {
+    Log.line("can't save a change: {failure}")
+    fail Refusal.storage_failed
+  }
+}
 
 pub State is saved_state.Stored {
   // This runs after every change, and nothing is saved if a rule is broken.
