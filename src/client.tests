@@ -11,6 +11,25 @@ pub fn request(id: Int, method: Str, params: Str) -> Text {
   `{"jsonrpc":"2.0","id":` + "{id}" + `,"method":"` + method + `","params":` + params + "}\n"
 }
 
+// Answers a callback, and returns the lines that then arrive.
+pub fn answer(connection: Str, callback: Str, result: Str) -> List<Text> {
+  send(connection, answer_line(callback, result))
+}
+
+pub fn answer_line(callback: Str, result: Str) -> Text {
+  `{"jsonrpc":"2.0","id":` + field(callback, "id") + `,"result":` + result + "}\n"
+}
+
+pub fn only(lines: [Text]) -> Text {
+  [line] = lines else panic("expected one line, but got {lines.size}")
+  line
+}
+
+pub fn blend(id: Int, order: Str, liters: Int, max_acidity: Str) -> Text {
+  target = `{"liters":` + "{liters}" + `,"acidity":{"max":` + max_acidity + "}}"
+  request(id, "blend", `{"order":"` + order + `","target":` + target + "}")
+}
+
 // Returns the JSON at a path such as "params.recipe.liters", or "" if there's nothing there.
 pub fn field(message: Str, path: Str) -> Text {
   var value = "{message}"

@@ -1,6 +1,8 @@
 // These tests run the real main on a simulated network, disk and clock.
-import server/scenarios { checkpoint, power_loss, send_sigterm, set_disk_fault, start, write_bytes }
-import ./client { call, field, request, send, tank }
+import server/scenarios {
+  checkpoint, close, power_loss, send_sigterm, set_disk_fault, start, write_bytes,
+}
+import ./client { answer, blend, call, field, only, request, send, tank }
 
 with scenarios
 
@@ -60,6 +62,137 @@ test "a tank can be removed, and what isn't there is reported" {
   })
 }
 
+// ## One order
+
+const yes = `{"accept":true}`
+
+fn with_two_tanks(scenario: fn()) {
+  with_server(() => {
+    expect call("cellar", "set_tank", tank("mild", 100, "0.2", "8")) == "true"
+    expect call("cellar", "set_tank", tank("sharp", 100, "0.8", "5")) == "true"
+    scenario()
+  })
+}
+
+fn draws(mild: Int, sharp: Int) -> Text {
+  `[{"tank":"mild","liters":` + "{mild}" + `},{"tank":"sharp","liters":` + "{sharp}" + "}]"
+}
+
+fn reserved() -> Text {
+  tanks = call("audit", "tanks")
+  "{field(tanks, "0.reserved")} and {field(tanks, "1.reserved")}"
+}
+
+test "a recipe is offered by callback, and accepting it reserves its oil" {
+  with_two_tanks(() => {
+    callback = only(send("sales", blend(7, "a", 100, "0.5")))
+    expect field(callback, "method") == `"confirm"`
+    expect field(callback, "params.call") == "7"
+    expect field(callback, "params.recipe.draws") == draws(50, 50)
+    expect reserved() == "0 and 0"
+
+    response = only(answer("sales", callback, yes))
+    expect field(response, "id") == "7"
+    expect field(response, "result.is_relaxed") == "false"
+    expect field(response, "result.recipe") == field(callback, "params.recipe")
+    expect call("audit", "reservation", `{"order":"a"}`) == field(response, "result")
+    expect call("audit", "reservations") == `["a"]`
+
+    expect answer("sales", callback, yes) == []
+    expect reserved() == "50 and 50"
+  })
+}
+
+test "a reservation ends by being released or poured" {
+  (method, liters_left) = each(("release", "100"), ("pour", "50"))
+  with_two_tanks(() => {
+    _ = answer("sales", only(send("sales", blend(1, "a", 100, "0.5"))), yes)
+    expect call("cellar", "remove_tank", `{"tank":"mild"}`) == "error 4"
+    expect call("cellar", method, `{"order":"a"}`) == "true"
+    expect reserved() == "0 and 0"
+    expect field(call("audit", "tanks"), "0.liters") == liters_left
+  })
+}
+
+test "an order that can't be met gets the alternative that the caller chooses" {
+  (choice, liters, acidity, taken) =
+    each((0, "120", "0.30", "100 and 20"), (1, "150", "0.40", "100 and 50"))
+  with_two_tanks(() => {
+    callback = only(send("sales", blend(1, "a", 150, "0.3")))
+    expect field(callback, "method") == `"relax"`
+    expect field(callback, "params.reason") == `"impossible"`
+
+    response = only(answer("sales", callback, `{"choice":` + "{choice}}"))
+    expect field(response, "result.is_relaxed") == "true"
+    expect field(response, "result.recipe") == field(callback, "params.alternatives.{choice}")
+    expect field(response, "result.recipe.target.liters") == liters
+    expect field(response, "result.recipe.target.acidity.max") == acidity
+    expect reserved() == taken
+  })
+}
+
+test "nothing but a choice agrees to a relaxed target" {
+  (result, code) = each(
+    (`{"accept":false}`, "10"),
+    (yes, "11"),
+    (`{"choice":2}`, "11"),
+    (`{"choice":-1}`, "11"),
+    (`{"accept":false,"choice":0}`, "11"),
+    (`{}`, "11"),
+    ("0", "11"),
+    ("null", "11"),
+  )
+  with_two_tanks(() => {
+    callback = only(send("sales", blend(1, "a", 150, "0.3")))
+    expect field(only(answer("sales", callback, result)), "error.code") == code
+    expect reserved() == "0 and 0"
+  })
+}
+
+test "an error declines an offer, and so does leaving, and nobody else can answer it" {
+  with_two_tanks(() => {
+    first = only(send("sales", blend(1, "a", 100, "0.5")))
+    expect answer("stranger", first, yes) == []
+    error = `{"jsonrpc":"2.0","id":` + field(first, "id") + `,"error":{"code":-32601}}` + "\n"
+    expect field(only(send("sales", error)), "error.code") == "10"
+
+    second = only(send("sales", blend(2, "a", 100, "0.5")))
+    close("sales")
+    expect answer("sales", second, yes) == []
+    expect reserved() == "0 and 0"
+  })
+}
+
+test "a misspelled or senseless limit is refused" {
+  target = each(
+    `{"liters":0}`,
+    `{"liters":1.5}`,
+    `{"liters":10,"acidty":{"max":0.3}}`,
+    `{"liters":10,"acidity":{"maximum":0.3}}`,
+    `{"liters":10,"acidity":{"max":0.305}}`,
+    `{"liters":10,"acidity":{"min":0.4,"max":0.3}}`,
+  )
+  with_server(() => {
+    expect call("sales", "blend", `{"order":"a","target":` + target + "}") == "error -32602"
+  })
+}
+
+test "an empty cellar ends the call" {
+  with_server(() => {
+    expect field(only(send("sales", blend(1, "a", 1, "0.5"))), "error.code") == "9"
+  })
+}
+
+test "repeating an order returns its reservation, and can't change it" {
+  with_two_tanks(() => {
+    order = blend(1, "a", 150, "0.3")
+    response = answer("sales", only(send("sales", order)), `{"choice":0}`)
+    expect send("again", order) == response
+    expect field(only(send("again", blend(2, "a", 10, "0.3"))), "error.code") == "6"
+    expect reserved() == "100 and 20"
+  })
+}
+
 // ## The connection
 
 test "a response has its request's id, and an unknown method leaves the connection open" {
@@ -77,6 +210,7 @@ test "a line that isn't a message closes the connection, and the lines after it 
     (`{"jsonrpc":"1.0","id":1,"method":"tanks"}`, "-32600"),
     (`{"jsonrpc":"2.0","method":"tanks"}`, "-32600"),
     (`{"jsonrpc":"2.0","id":1}`, "-32600"),
+    (`{"jsonrpc":"2.0","id":1,"result":{"accept":true},"error":{}}`, "-32600"),
   )
   with_server(() => {
     next = request(1, "set_tank", tank("mild", 500, "0.2", "6"))

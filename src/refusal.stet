@@ -8,4 +8,8 @@ pub table Refusal       | code: Int | message: Str {
   no_such_order         | 5         | "that order has no reservation"
   order_exists          | 6         | "that order already has a reservation for another target"
   too_many_reservations | 7         | "there's no room for another reservation"
+  too_many_calls        | 8         | "this connection has too many open orders"
+  no_oil                | 9         | "there's no free oil"
+  declined              | 10        | "the offer was declined"
+  bad_answer            | 11        | "the callback's answer doesn't fit its offer"
 }

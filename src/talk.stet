@@ -1,7 +1,10 @@
-// Handles one connection: it reads each message, and sends the response.
+// Handles one connection: it reads each message, and sends responses and callbacks.
 import net
+import tasks
 import server/listener
+import ./calls { Calls }
 import ./methods
+import ./planner { Planner }
 import ./refusal { Refusal }
 import ./rpc
 
@@ -15,18 +18,37 @@ pub const options: listener.Options = listener.Options {
 }
 
 pub fn handle_connection(edit connection: listener.Connection) {
-  loop {
-    connection.mark_idle()  // A shutdown doesn't wait for a connection that is between requests.
-    line = connection.read_line(max_line_size)
-
-    // A bad line closes the connection, since the client may be speaking some other protocol.
-    request = rpc.parse(line) catch e { return connection.send(rpc.error_line(none, e)) }
-    connection.send(respond(request))
+  with Planner = planner.new() {
+    tasks.cancel_when(() => converse(edit connection), () => planner.run())
   }
 }
 
-fn respond(request: rpc.Request) -> Text {
-  methods.respond(request) catch e {
+// Only this task reads and writes the socket, so answers take effect in the order they were sent.
+fn converse(edit connection: listener.Connection) {
+  var calls = Calls.new()
+  news = Planner.notify()
+  loop {
+    calls.catch_up()
+    connection.send(calls.take_output())
+    connection.mark_idle()  // Open calls hold no oil, so a shutdown doesn't wait for them.
+    line = connection.read_line_or(max_line_size, news, () => Planner.has_news()) else continue
+
+    // A bad line closes the connection, since the client may be speaking some other protocol.
+    message = rpc.parse(line) catch e { return connection.send(rpc.error_line(none, e)) }
+    match message {
+      :request(request) => connection.send(respond(edit calls, request))
+      :response(response) => calls.hear_answer(response)
+    }
+  }
+}
+
+// Returns nothing for a `blend` call that's now open, since it's answered later.
+fn respond(edit calls: Calls, request: rpc.Request) -> Text {
+  {
+    if request.method != "blend" { return methods.respond(request) }
+    calls.open(request)
+    ""
+  } catch e {
     match e {
       rpc.Error(error) => rpc.error_line(request.id, error)
       Refusal(reason) => rpc.error_line(request.id, rpc.refused(reason))

@@ -1,0 +1,92 @@
+// One connection's open `blend` calls. Each is either with the planner, or waiting for the answer
+// to a callback. An offer holds no oil, so a call is planned again whenever its oil is taken.
+import json { Json }
+import ./callbacks
+import ./offer { Offer }
+import ./oil { Name }
+import ./planner { Call, Plan, Planner }
+import ./refusal { Refusal }
+import ./rpc
+import ./state { change, database, Reservation }
+import ./target { Target }
+import ./views
+
+pub const max_open_calls = 256
+
+data Blend is Json { order: Name, target: Target }
+data Callback { call: Call, offer: Offer }
+
+pub type Calls {
+  being_planned: Int = 0,
+  unanswered: Map<Int, Callback> = Map(),
+  last_callback_id: Int = 0,  // Ids aren't reused, so a late answer can't accept a later offer.
+  output: Text = "",
+}
+
+pub fn Calls.new() -> Calls { Calls {} }
+
+// Returns the lines that are waiting to be sent.
+pub fn Calls.take_output(edit self) -> Text { replace(edit @output, "") }
+
+pub fn Calls.open(edit self, request: rpc.Request) {
+  params = request.read_params<Blend>()
+  if @being_planned + @unanswered.size >= max_open_calls { fail Refusal.too_many_calls }
+  @plan(Call { id: request.id, order: params.order, wanted: params.target })
+}
+
+// Always plans for the order as it was sent, since an agreement covers only its own offer.
+fn Calls.plan(edit self, call: Call) {
+  earlier = database.state().earlier_reservation(call.order, call.wanted) catch reason {
+    return @refuse(call, reason)
+  }
+
+  if earlier is some(reservation) { return @complete(call, reservation) }
+  @being_planned += 1
+  Planner.add(call)
+}
+
+// Makes the offers that have been planned.
+pub fn Calls.catch_up(edit self) {
+  for Plan { call, offer } in Planner.take_plans() {
+    @being_planned -= 1
+    match offer {
+      _ if database.state().reservations.has(call.order) => @plan(call)
+      some(planned) => @make_offer(Callback { call, offer: planned })
+      none => @refuse(call, :no_oil)
+    }
+  }
+}
+
+fn Calls.make_offer(edit self, take callback: Callback) {
+  @last_callback_id += 1
+  @output.add(callbacks.offer_line(@last_callback_id, callback.call, callback.offer))
+  @unanswered[@last_callback_id] = callback
+}
+
+fn Calls.withdraw(edit self, id: Int, call: Call) {
+  @output.add(callbacks.withdrawn_line(id, call))
+  @plan(call)
+}
+
+// An answer to a callback that isn't open is ignored, since it may have crossed a withdrawal.
+pub fn Calls.hear_answer(edit self, response: rpc.Response) {
+  id = response.id.text().to_int() else return
+  Callback { call, offer } = @unanswered.swap_remove(id) else return
+  answer = callbacks.read_answer(response) else return @refuse(call, :bad_answer)
+  if answer is :decline { return @refuse(call, :declined) }
+  accepted = offer.accepted_by(answer) else return @refuse(call, :bad_answer)
+
+  reserved = change(state => state.reserve(call.order, accepted)) catch reason {
+    return @refuse(call, reason)
+  }
+
+  if reserved is some(reservation) { @complete(call, reservation) } else { @withdraw(id, call) }
+}
+
+fn Calls.complete(edit self, call: Call, reservation: Reservation) {
+  @output.add(rpc.result_line(call.id, views.of_reservation(call.order, reservation)))
+}
+
+fn Calls.refuse(edit self, call: Call, reason: Refusal) {
+  @output.add(rpc.error_line(call.id, rpc.refused(reason)))
+}
