@@ -7,7 +7,7 @@ import ./oil { Name }
 import ./planner { Call, Plan, Planner }
 import ./refusal { Refusal }
 import ./rpc
-import ./state { change, database, Reservation }
+import ./state { change, database, Reservation, State }
 import ./target { Target }
 import ./views
 
@@ -45,16 +45,30 @@ fn Calls.plan(edit self, call: Call) {
   Planner.add(call)
 }
 
-// Makes the offers that have been planned.
+// Withdraws the offers that are out of date, and makes those that have been planned.
 pub fn Calls.catch_up(edit self) {
-  for Plan { call, offer } in Planner.take_plans() {
+  plans = Planner.take_news()
+  state = database.state()
+  for id in @unanswered.keys() {
+    if is_current(state, @unanswered[id].call, @unanswered[id].offer) { continue }
+    if @unanswered.swap_remove(id) is some(callback) { @withdraw(id, callback.call) }
+  }
+
+  for Plan { call, offer } in plans {
     @being_planned -= 1
     match offer {
-      _ if database.state().reservations.has(call.order) => @plan(call)
-      some(planned) => @make_offer(Callback { call, offer: planned })
-      none => @refuse(call, :no_oil)
+      some(planned) if is_current(state, call, planned) => {
+        @make_offer(Callback { call, offer: planned })
+      }
+      none if not state.reservations.has(call.order) => @refuse(call, :no_oil)
+      else => @plan(call)  // Another call was accepted while this one was being planned.
     }
   }
+}
+
+// An offer that still fits is left alone, since taking other oil can't make a better one possible.
+fn is_current(state: State, call: Call, offer: Offer) -> Bool {
+  not state.reservations.has(call.order) and offer.recipes().all(recipe => state.can_supply(recipe))
 }
 
 fn Calls.make_offer(edit self, take callback: Callback) {

@@ -1,8 +1,9 @@
 // These tests run the real main on a simulated network, disk and clock.
+import tasks
 import server/scenarios {
-  checkpoint, close, power_loss, send_sigterm, set_disk_fault, start, write_bytes,
+  checkpoint, close, power_loss, send_sigterm, set_disk_fault, start, wait, write_bytes,
 }
-import ./client { answer, blend, call, field, only, request, send, tank }
+import ./client { answer, answer_line, blend, call, field, only, request, send, tank }
 
 with scenarios
 
@@ -190,6 +191,154 @@ test "repeating an order returns its reservation, and can't change it" {
     expect send("again", order) == response
     expect field(only(send("again", blend(2, "a", 10, "0.3"))), "error.code") == "6"
     expect reserved() == "100 and 20"
+  })
+}
+
+// ## Competing orders
+
+test "accepting a recipe makes a call that needed its oil recalculate, on any connection" {
+  rival = each("sales", "export")
+  with_two_tanks(() => {
+    first = only(send("sales", blend(1, "a", 80, "0.8")))
+    second = only(send(rival, blend(2, "b", 80, "0.8")))
+    expect field(second, "params.recipe.draws") == `[{"tank":"sharp","liters":80}]`
+
+    lines = answer("sales", first, yes) + send(rival, "")
+    [response, withdrawn, again] = lines else panic("the rival wasn't called back")
+    expect field(response, "result.order") == `"a"`
+    expect field(withdrawn, "method") == `"withdrawn"`
+    expect field(withdrawn, "params.callback") == field(second, "id")
+    expect field(again, "params.recipe.draws") == draws(60, 20)
+
+    // A late yes to the old recipe isn't a yes to the new one.
+    expect answer(rival, second, yes) == []
+    expect reserved() == "0 and 80"
+    expect field(only(answer(rival, again, yes)), "id") == "2"
+    expect reserved() == "60 and 100"
+  })
+}
+
+test "an offer that still fits stands, and offers can be answered in any order" {
+  with_two_tanks(() => {
+    callbacks = send("sales", blend(1, "a", 50, "0.8") + blend(2, "b", 50, "0.8"))
+    expect callbacks.size == 2
+    for callback in callbacks.reversed() {
+      expect field(only(answer("sales", callback, yes)), "id") == field(callback, "params.call")
+    }
+
+    expect reserved() == "0 and 100"
+  })
+}
+
+test "an agreement that loses a race doesn't carry over to the next offer" {
+  with_two_tanks(() => {
+    small = only(send("sales", blend(1, "a", 10, "0.2")))
+    large = only(send("sales", blend(2, "b", 150, "0.3")))
+    lines = send("sales", answer_line(small, yes) + answer_line(large, `{"choice":1}`))
+    expect lines.map(line => field(line, "method")) == ["", `"withdrawn"`, `"relax"`]
+    expect field(lines[2], "params.alternatives.0.target.acidity.max") == "0.30"
+    expect reserved() == "10 and 0"
+  })
+}
+
+test "a change to a tank withdraws the offers that drew on it" {
+  with_two_tanks(() => {
+    _ = send("sales", blend(1, "a", 100, "0.5"))
+    expect call("cellar", "set_tank", tank("sharp", 100, "0.95", "5")) == "true"
+    [_, again] = send("sales", "") else panic("there was no new offer")
+    expect field(again, "params.recipe.draws") == draws(60, 40)
+  })
+}
+
+test "an order that's open twice is reserved once, and both calls return it" {
+  with_two_tanks(() => {
+    order = blend(1, "a", 10, "0.5")
+    _ = send("export", order)
+    response = only(answer("sales", only(send("sales", order)), yes))
+    expect send("export", "").last() == response
+    expect reserved() == "5 and 5"
+  })
+}
+
+test "a connection can have only so many open orders" {
+  with_two_tanks(() => {
+    orders = List.filled_by(257, i => blend(i, "order{i}", 1, "0.8"))
+    errors = send("sales", orders.join("")).filter(line => line.contains(`"error"`))
+    expect errors.map(line => (field(line, "id"), field(line, "error.code"))) == [("256", "8")]
+  })
+}
+
+// Accepts each recipe as ordered, and declines the rest. Returns the call's response.
+fn buy(connection: Str, order: Str) -> Text {
+  var lines = send(connection, order)
+  for _ in 0..10 {
+    last = lines.last() else ""
+    lines = match field(last, "method") {
+      `"confirm"` => answer(connection, last, yes)
+      `"relax"` => answer(connection, last, `{"accept":false}`)
+      "" if last != "" => return last
+      else => send(connection, "")
+    }
+  }
+
+  "no response"
+}
+
+test "when three clients race for two orders' oil, two get it" {
+  with_two_tanks(() => {
+    responses = simulate(only: [], () => {
+      tasks.map_index(3, i => buy("client{i}", blend(1, "order{i}", 80, "0.8")))
+    })
+
+    expect responses.map(line => field(line, "result.recipe.total_cost")).sorted()
+      == ["", "400.00", "580.00"]
+    expect responses.count(line => field(line, "error.code") == "10") == 1
+    expect reserved() == "60 and 100"
+  })
+}
+
+// ## Failures
+
+// This runs many times, with a crash, a power loss or a disk fault at each step in turn.
+test "whatever fails, a recipe is reserved whole or not at all, and a confirmed one is kept" {
+  with_two_tanks(() => {
+    callback = only(send("sales", blend(1, "a", 100, "0.5")))
+    lines = simulate(() => answer("sales", callback, yes))
+    was_confirmed = lines.any(line => field(line, "result") != "")
+
+    kept = (call("audit", "reservations"), reserved())
+    expect kept == (`["a"]`, "50 and 50") or (kept == ("[]", "0 and 0") and not was_confirmed)
+  })
+}
+
+test "a reservation survives a power failure" {
+  with_two_tanks(() => {
+    order = blend(1, "a", 100, "0.5")
+    response = buy("before", order)
+    power_loss()
+    start([])
+    expect send("after", order) == [response]
+    expect reserved() == "50 and 50"
+  })
+}
+
+test "a shutdown waits for a reservation that's being saved, but not for an unanswered offer" {
+  with_two_tanks(() => {
+    _ = send("export", blend(1, "b", 10, "0.5"))
+    callback = only(send("sales", blend(1, "a", 100, "0.5")))
+    set_disk_fault(:slow(500ms))
+    since = checkpoint()
+    (lines, _) = tasks.all(
+      () => answer("sales", callback, yes),
+      () => {
+        wait(100ms)
+        send_sigterm()
+      },
+    )
+    expect field(only(lines), "result.order") == `"a"`
+    expect since.exit_codes() == [0]
+    elapsed_ms = checkpoint().at - since.at
+    expect elapsed_ms < 3000
   })
 }
 

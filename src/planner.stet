@@ -1,4 +1,5 @@
-// Plans one connection's orders on helper threads, so that it can go on reading meanwhile.
+// Plans one connection's orders on helper threads, so that it can go on reading meanwhile. It
+// also wakes the connection when the saved state changes.
 import cores
 import json { RawJson }
 import tasks
@@ -15,9 +16,14 @@ pub data Call { id: RawJson, order: Name, wanted: Target }
 // There's no offer if there was no free oil.
 pub data Plan { call: Call, offer: Offer? }
 
-pub shared port Planner = Queues { notify, add, next, finish, has_news, take_plans }
+pub shared port Planner = Queues { notify, add, next, finish, note_change, has_news, take_news }
 
-pub type Queues { changed: tasks.Notify, waiting: Deque<Call> = Deque(), plans: List<Plan> = [] }
+pub type Queues {
+  changed: tasks.Notify,
+  waiting: Deque<Call> = Deque(),
+  plans: List<Plan> = [],
+  has_state_changed: Bool = false,
+}
 
 pub fn new() -> Queues { Queues { changed: tasks.Notify.new() } }
 
@@ -36,13 +42,36 @@ fn Queues.finish(edit self, take plan: Plan) {
   @changed.wake_all()
 }
 
-fn Queues.has_news(self) -> Bool { not @plans.is_empty() }
+fn Queues.note_change(edit self) {
+  @has_state_changed = true
+  @changed.wake_all()
+}
 
-fn Queues.take_plans(edit self) -> List<Plan> { replace(edit @plans, []) }
+fn Queues.has_news(self) -> Bool { @has_state_changed or not @plans.is_empty() }
+
+// Returns the finished plans. Read the saved state after this call, so as not to miss a change.
+fn Queues.take_news(edit self) -> List<Plan> {
+  @has_state_changed = false
+  replace(edit @plans, [])
+}
 
 // Runs until it's canceled. These are plain tasks and not a pool, so that a panic ends the
 // connection, and doesn't leave a call unanswered forever.
-pub fn run() { tasks.each_index(orders_at_once, _ => plan_calls()) }
+pub fn run() {
+  _ = tasks.all(() => watch_state(), () => tasks.each_index(orders_at_once, _ => plan_calls()))
+}
+
+fn watch_state() {
+  loop {
+    seen = database.state().revision
+    Planner.note_change()
+    news = database.watch(state => state.revision != seen) catch _ {
+      panic("reading a field in memory doesn't fail")
+    }
+
+    if not news.key.wait_until(forever, () => news.is_due()) { return }
+  }
+}
 
 fn plan_calls() {
   while Planner.notify().wait_for_item(() => Planner.next()) is :ok(call) {

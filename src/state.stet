@@ -21,6 +21,7 @@ pub type State {
   pub readonly tanks: store.Table<Name, Tank> = store.Table(max_rows: oil.max_tanks),
   pub readonly reservations: store.Table<Name, Reservation> =
     store.Table(max_rows: max_reservations),
+  pub readonly revision: Int = 0,  // Connections watch this count of changes.
 }
 
 pub State is store.Tables
@@ -37,6 +38,10 @@ pub fn change<T: Copy + Owned>(apply: pure fn(edit State) -> T fails Refusal use
 }
 
 pub State is saved_state.Stored {
+  fn add_to_change(before: State, edit after: State, edit _tx: saved_state.Tx) {
+    after.revision = before.revision + 1
+  }
+
   // This runs after every change, and nothing is saved if a rule is broken.
   fn rules(before: State, after: State, edit tx: saved_state.Tx) {
     tx.guard_rule("a tank's reserved liters are what its orders take", totals_match(before, after))
