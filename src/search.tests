@@ -67,3 +67,40 @@ test "running out of budget isn't reported as impossible" {
   expect cheapest(problem, pivots: 0) is :gave_up
   expect cheapest(problem) == :found([0, 5])
 }
+
+// The planted answer empties its sources and pins each limit, so it's often the only one.
+test "large numbers never make a planted answer impossible" (seed: u64) {
+  var rng = random.new(seed)
+  for _ in 0..20 {
+    stocks = List.filled_by(2 + rng.below(8), _ => 1 + rng.below(3_000_000))
+    planted = List.filled_by(stocks.size, i => if i < 3 { stocks[i] } else { 0 })
+    limits = [10_000, 1_000, 30_000, 1_000_000].map(most => {
+      weights = stocks.map(_ => [0, 1, most - 1, most, rng.below(most)][rng.below(5)])
+      Limit { weights, low: weigh(weights, planted), high: weigh(weights, planted) }
+    })
+
+    problem = Problem { total: planted.sum(), stocks, costs: limits[3].weights, limits }
+    expect problem.may_be_solvable()
+    expect cheapest(problem, pivots: 300) is not :impossible
+  }
+}
+
+test "a vertex that floats miss by a rounding error is still found" {
+  planted = [1_693_813, 2_740_204, 2_981_048, 0]
+  rows: List<List<Int>> = [
+    [9_999, 9_999, 5_991, 2_162],
+    [284, 198, 180, 999],
+    [7_724, 30_000, 1, 29_999],
+    [494_523, 0, 1, 1],
+  ]
+  limits = rows.map(weights => Limit {
+    weights,
+    low: weigh(weights, planted),
+    high: weigh(weights, planted),
+  })
+
+  stocks = planted[..3] + [970_017]
+  problem = Problem { total: planted.sum(), stocks, costs: rows[3], limits }
+  expect problem.may_be_solvable()
+  expect cheapest(problem) is :found(amounts) and amounts == planted
+}

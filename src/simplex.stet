@@ -6,6 +6,7 @@
 const bound_tolerance = 1e-7
 const cost_tolerance = 1e-9
 const smallest_pivot = 1e-10
+const rounding_error = 3e-14  // the most that a sum of 200 or so terms loses, as a share of them
 
 // A solve takes about one pivot for each variable at most, so this many means that it's cycling.
 const max_pivots_per_column = 10
@@ -23,6 +24,7 @@ pub data Program { costs: List<F64>, rows: List<Row> }
 // and every other column is at one of its bounds.
 pub type Basis { columns: List<Size>, is_at_high: List<Bool> }
 
+// An ill-conditioned program's values may be a little outside their bounds.
 pub data Vertex { values: List<F64>, cost: F64, basis: Basis }
 pub type Outcome = optimal(Vertex) | infeasible | stalled
 
@@ -52,13 +54,53 @@ pub fn Program.solve(self, bounds: [Interval], start: Basis, edit pivots: Int) -
 
     leaving = tableau.basis.columns[row]
     is_too_high = values[leaving] > tableau.bounds[leaving].high
-    entering = tableau.cheapest_repair(row, is_too_high) else return :infeasible
+    entering = tableau.cheapest_repair(row, is_too_high) else {
+      if @is_refuted_by(tableau.rows[row][@costs.size..], bounds) { return :infeasible }
+
+      // The violation may only be a rounding error, so it's allowed.
+      tableau.bounds[leaving] = tableau.bounds[leaving].stretched_to(values[leaving])
+      continue
+    }
+
     tableau.pivot(row, entering)
     tableau.basis.is_at_high[leaving] = is_too_high
     pivots += 1
   }
 
   :stalled
+}
+
+// Whether the rows, added up with these multipliers, ask for a sum that the bounds can't reach.
+// This only trusts the program's own numbers, so errors in the tableau can't hide a solution.
+fn Program.is_refuted_by(self, multipliers: [F64], bounds: [Interval]) -> Bool {
+  var gap = Interval { low: 0.0, high: 0.0 }, magnitude = 0.0
+  for i, row in @rows {
+    gap = gap.plus(-multipliers[i], row.allowed)
+    magnitude += multipliers[i].abs() * row.allowed.magnitude()
+  }
+
+  for column, allowed in bounds {
+    var weight = 0.0
+    for i, row in @rows {
+      weight += multipliers[i] * row.weights[column]
+      magnitude += (multipliers[i] * row.weights[column]).abs() * allowed.magnitude()
+    }
+
+    gap = gap.plus(weight, allowed)
+  }
+
+  gap.low > rounding_error * magnitude or gap.high < -rounding_error * magnitude
+}
+
+fn Interval.plus(self, factor: F64, other: Interval) -> Interval {
+  (a, b) = (factor * other.low, factor * other.high)
+  Interval { low: @low + min(a, b), high: @high + max(a, b) }
+}
+
+fn Interval.magnitude(self) -> F64 { max(@low.abs(), @high.abs()) }
+
+fn Interval.stretched_to(self, value: F64) -> Interval {
+  Interval { low: min(@low, value), high: max(@high, value) }
 }
 
 // Each row, times the columns' values, adds up to 0.
