@@ -24,7 +24,7 @@ pub type Outcome<T> = found(T) | impossible | gave_up
 pub fn Problem.solve(self, goal: Goal, edit budget: Budget) -> Outcome<List<Int>> {
   problem = @reduced() else return :impossible
   program = problem.without_rounding()
-  var best: Answer? = none, is_complete = true, open = Heap<Node>()
+  var best = problem.cheapest_single_source(), is_complete = true, open = Heap<Node>()
   open.push(Node { least_cost: 0, narrowed: Map(), basis: program.first_basis() }, goes_before)
   while open.pop(goes_before) is some(node) {
     if best is some(answer) and (goal is :any_answer or answer.cost <= node.least_cost) { break }
@@ -68,6 +68,22 @@ fn Problem.allows(self, amounts: [Int]) -> Bool {
   amounts.sum() == @total
     and (every i in 0..amounts.size { 0 <= amounts[i] <= @stocks[i] })
     and @limits.all(limit => limit.low <= dot(limit.weights, amounts) <= limit.high)
+}
+
+// An order that copies one source's levels exactly is easy to meet, but the search could spend its
+// budget among cheaper mixes that just miss.
+fn Problem.cheapest_single_source(self) -> Answer? {
+  var best: Answer? = none
+  for source, stock in @stocks {
+    cost = @costs[source] * @total
+    if stock < @total or (best is some(answer) and answer.cost <= cost) { continue }
+    if @limits.all(limit => limit.low <= limit.weights[source] * @total <= limit.high) {
+      amounts = List.filled_by(@stocks.size, i => if i == source { @total } else { 0 })
+      best = Answer { amounts, cost }
+    }
+  }
+
+  best
 }
 
 // ## Preparing the problem

@@ -63,9 +63,15 @@ test "a limit that the weights' common factor rules out needs no search" {
 }
 
 test "running out of budget isn't reported as impossible" {
-  problem = Problem { total: 5, stocks: [9, 9], costs: [2, 1], limits: [] }
+  problem = Problem { total: 14, stocks: [9, 9], costs: [2, 1], limits: [] }
   expect cheapest(problem, pivots: 0) is :gave_up
-  expect cheapest(problem) == :found([0, 5])
+  expect cheapest(problem) == :found([5, 9])
+}
+
+test "a source that's an answer by itself is found whatever the budget" {
+  exact = Limit { weights: [1, 4, 4, 4, 9], low: 20, high: 20 }
+  problem = Problem { total: 5, stocks: [9, 9, 5, 4, 9], costs: [1, 8, 7, 6, 1], limits: [exact] }
+  expect cheapest(problem, pivots: 0) == :found([0, 0, 5, 0, 0])
 }
 
 // The planted answer empties its sources and pins each limit, so it's often the only one.
