@@ -5,7 +5,7 @@
 
 const bound_tolerance = 1e-7
 const cost_tolerance = 1e-9
-const smallest_pivot = 1e-10
+const smallest_pivot = 1e-8   // A smaller cell may be a zero with a rounding error.
 const rounding_error = 3e-14  // the most that a sum of 200 or so terms loses, as a share of them
 
 // A solve takes about one pivot for each variable at most, so this many means that it's cycling.
@@ -24,8 +24,10 @@ pub data Program { costs: List<F64>, rows: List<Row> }
 // and every other column is at one of its bounds.
 pub type Basis { columns: List<Size>, is_at_high: List<Bool> }
 
-// An ill-conditioned program's values may be a little outside their bounds.
+// Rounding errors can leave a value outside its bounds, but by less than 1.
 pub data Vertex { values: List<F64>, cost: F64, basis: Basis }
+
+// With `stalled`, the solve cycled or lost its precision, and nothing is known.
 pub type Outcome = optimal(Vertex) | infeasible | stalled
 
 pub fn Program.first_basis(self) -> Basis {
@@ -46,11 +48,8 @@ pub fn Program.solve(self, bounds: [Interval], start: Basis, edit pivots: Int) -
   pivots += @rows.size
   for _ in 0..max_pivots_per_column * tableau.bounds.size {
     values = tableau.values()
-    row = tableau.most_violated_row(values) else return :optimal(Vertex {
-      values: copy values[..@costs.size],
-      cost: dot(@costs, values[..@costs.size]),
-      basis: tableau.basis,
-    })
+    row = tableau.most_violated_row(values)
+      else return @outcome_at(values[..@costs.size], bounds, tableau.basis)
 
     leaving = tableau.basis.columns[row]
     is_too_high = values[leaving] > tableau.bounds[leaving].high
@@ -68,6 +67,14 @@ pub fn Program.solve(self, bounds: [Interval], start: Basis, edit pivots: Int) -
   }
 
   :stalled
+}
+
+fn Program.outcome_at(self, values: [F64], bounds: [Interval], basis: Basis) -> Outcome {
+  for i, value in values {
+    if not (bounds[i].low - 1.0 < value < bounds[i].high + 1.0) { return :stalled }
+  }
+
+  :optimal(Vertex { values: copy values, cost: dot(@costs, values), basis })
 }
 
 // Whether the rows, added up with these multipliers, ask for a sum that the bounds can't reach.
