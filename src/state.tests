@@ -77,6 +77,16 @@ test "a full cellar takes no new tank, but its own can still change" {
   state.set_tank("t0", 2, sharp)
 }
 
+test "there's a limit on reservations, and ending one makes room" {
+  var state = State {}
+  state.set_tank("mild", oil.max_liters, mild)
+  liter = accepted_from(state, Target { liters: 1 }) else panic("there's no recipe")
+  for i in 0..max_reservations { expect state.reserve("order{i}", liter) is not none }
+  expect state.reserve("more", liter) fails :too_many_reservations
+  state.pour("order0")
+  expect state.reserve("more", liter) is not none
+}
+
 test "the rules refuse changes that skip the methods" {
   before = with_order()
   var forgotten = with_order(), swapped = with_order()

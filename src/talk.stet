@@ -15,6 +15,7 @@ pub const options: listener.Options = listener.Options {
   request_read_timeout: 30s,
   shutdown_timeout: 4s,
   files_per_connection: 0,
+  memory_per_connection: 32 << 20,  // its open offers, and a few searches
 }
 
 pub fn handle_connection(edit connection: listener.Connection) {

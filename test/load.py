@@ -1,0 +1,201 @@
+#!/usr/bin/env python3
+"""Runs the built server at its largest sizes, and checks every recipe in exact arithmetic.
+
+The test runner sets PROGRAM and PORT.
+"""
+import json
+import math
+import os
+import random
+import socket
+import subprocess
+import time
+from collections import Counter
+from concurrent.futures import ThreadPoolExecutor
+from contextlib import contextmanager
+from fractions import Fraction
+
+PORT = int(os.environ["PORT"])
+PROPERTIES = ["acidity", "fruitiness", "harvest", "cost"]
+MAX_TANKS, MAX_LITERS, MAX_OPEN_CALLS = 200, 10_000_000, 256
+
+
+@contextmanager
+def server(folder):
+    command = [os.environ["PROGRAM"], "--listen", f"127.0.0.1:{PORT}", "--data", folder]
+    process = subprocess.Popen(command, stdout=subprocess.PIPE)
+    try:
+        assert process.stdout.readline().startswith(b"listening")
+        yield process
+    finally:
+        process.kill()
+        process.wait()
+
+
+class Client:
+    def __init__(self):
+        self.socket = socket.create_connection(("127.0.0.1", PORT), timeout=120)
+        self.socket.setsockopt(socket.IPPROTO_TCP, socket.TCP_NODELAY, 1)
+        self.lines = self.socket.makefile()
+
+    def send(self, **message):
+        line = json.dumps({"jsonrpc": "2.0", **message}, default=float)
+        self.socket.sendall(line.encode() + b"\n")
+
+    def receive(self):
+        return json.loads(self.lines.readline(), parse_float=Fraction)
+
+    def call(self, method, **params):
+        self.send(id=0, method=method, params=params)
+        return self.receive()["result"]
+
+
+def hundredths(count):
+    return Fraction(count, 100)
+
+
+def usual_oil(rng):
+    acidity, fruitiness, age = rng.randrange(10, 100), rng.randrange(100, 800), rng.randrange(3)
+    cost = 700 - 3 * acidity + fruitiness // 3 - 50 * age + rng.randrange(100)
+    return dict(zip(PROPERTIES, map(hundredths, [acidity, fruitiness, 100 * (2026 - age), cost])))
+
+
+def extreme_oil(rng):
+    ends = [(0, 10_000), (0, 1_000), (190_000, 220_000), (0, 1_000_000)]
+    levels = [rng.choice([low, low + 1, high - 1, high, rng.randrange(low, high)]) for low, high in ends]
+    return dict(zip(PROPERTIES, map(hundredths, levels)))
+
+
+def fill_cellar(rng, make_oil, most_liters):
+    client = Client()
+    tanks = {}
+    for i in range(MAX_TANKS):
+        tanks[f"t{i}"] = {"liters": rng.randint(1, most_liters), "oil": make_oil(rng)}
+        client.call("set_tank", tank=f"t{i}", **tanks[f"t{i}"])
+    return tanks
+
+
+def average(tanks, draws, name):
+    total = sum(draw["liters"] * tanks[draw["tank"]]["oil"][name] for draw in draws)
+    return total / sum(draw["liters"] for draw in draws)
+
+
+def check_recipe(tanks, recipe):
+    draws, target = recipe["draws"], recipe["target"]
+    assert all(type(draw["liters"]) is int and draw["liters"] > 0 for draw in draws)
+    assert sum(draw["liters"] for draw in draws) == target["liters"]
+    assert recipe["total_cost"] == average(tanks, draws, "cost") * target["liters"]
+    for name in PROPERTIES:
+        for level in [average(tanks, draws, name), recipe["blend"][name]]:
+            assert target[name].get("min", level) <= level <= target[name].get("max", level), recipe
+
+
+def offered_recipes(tanks, wanted, callback):
+    """Checks a callback's recipes, and returns them."""
+    wanted = {**{name: {} for name in PROPERTIES}, **wanted}
+    is_relaxed = callback["method"] == "relax"
+    recipes = callback["params"]["alternatives"] if is_relaxed else [callback["params"]["recipe"]]
+    for recipe in recipes:
+        check_recipe(tanks, recipe)
+        assert (recipe["target"] != wanted) == is_relaxed
+        assert recipe["target"]["liters"] <= wanted["liters"]
+    return recipes
+
+
+def buy_all(tanks, buyer, count):
+    """Opens all of its orders at once, and takes every offer. Returns the reserved recipes."""
+    rng, client = random.Random(buyer), Client()
+    orders, agreed, reserved = {}, {}, {}
+    for i in range(count):
+        order = f"order-{buyer}-{i}"
+        orders[order] = {
+            "liters": rng.randint(1, 4_000),
+            "acidity": {"max": hundredths(rng.randrange(15, 80))},
+            "fruitiness": {"min": hundredths(rng.randrange(200, 700))},
+            "harvest": {"min": hundredths(rng.randrange(202_400, 202_600))},
+        }
+        client.send(id=order, method="blend", params={"order": order, "target": orders[order]})
+
+    while orders:
+        message = client.receive()
+        if message.get("method") in ("confirm", "relax"):
+            order = message["params"]["order"]
+            recipes = offered_recipes(tanks, orders[order], message)
+            choice = rng.randrange(len(recipes))
+            agreed[order] = recipes[choice]
+            answer = {"choice": choice} if message["method"] == "relax" else {"accept": True}
+            client.send(id=message["id"], result=answer)
+        elif message.get("method") != "withdrawn":
+            order = message["id"]
+            del orders[order]
+            if "result" in message:
+                assert message["result"]["recipe"] == agreed[order]
+                reserved[order] = agreed[order]
+            else:
+                assert message["error"]["code"] == 9, message  # There's no free oil.
+    return reserved
+
+
+def competing_buyers_empty_the_cellar():
+    with server("busy"):
+        tanks = fill_cellar(random.Random(1), usual_oil, 6_000)
+        with ThreadPoolExecutor() as pool:
+            bought = list(pool.map(lambda job: buy_all(tanks, *job), enumerate([MAX_OPEN_CALLS, 40, 40])))
+
+    # The server was killed, so this is what it had saved.
+    with server("busy") as process:
+        client, taken = Client(), Counter()
+        for order, recipe in (entry for each in bought for entry in each.items()):
+            assert client.call("reservation", order=order)["recipe"] == recipe
+            taken.update({draw["tank"]: draw["liters"] for draw in recipe["draws"]})
+        for tank in client.call("tanks"):
+            assert taken[tank["tank"]] == tank["reserved"] == tanks[tank["tank"]]["liters"]
+        process.terminate()
+        assert process.wait(10) == 0
+
+
+def ask(client, tanks, target):
+    """Returns an order's checked callback, which it declines."""
+    client.send(id=0, method="blend", params={"order": "a", "target": target})
+    callback = client.receive()
+    assert offered_recipes(tanks, target, callback)
+    client.send(id=callback["id"], result={"accept": False})
+    assert client.receive()["error"]["code"] == 10
+    return callback
+
+
+def largest_numbers_hide_no_recipe():
+    rng = random.Random(2)
+    with server("large"):
+        tanks, client = fill_cellar(rng, extreme_oil, MAX_LITERS), Client()
+        for _ in range(40):
+            names = rng.sample(sorted(tanks), rng.randint(1, 5))
+            most = MAX_LITERS // len(names)
+            planted = [{"tank": name, "liters": min(tanks[name]["liters"], most)} for name in names]
+            target = {"liters": sum(draw["liters"] for draw in planted)}
+            for name in PROPERTIES:
+                level = 100 * average(tanks, planted, name)
+                target[name] = {"min": hundredths(math.floor(level)), "max": hundredths(math.ceil(level))}
+            callback = ask(client, tanks, target)
+
+            # Only a mix that has to hit an exact value may be too hard, and it's never "impossible".
+            if callback["method"] == "relax":
+                assert callback["params"]["reason"] == "search_limit", target
+                assert len(names) > 1 and any(target[name]["min"] == target[name]["max"] for name in PROPERTIES)
+
+
+def hardest_orders_get_an_offer():
+    rng = random.Random(3)
+    with server("hard"):
+        tanks, client = fill_cellar(rng, usual_oil, MAX_LITERS), Client()
+        for _ in range(6):
+            sample = [{"tank": name, "liters": 1} for name in rng.sample(sorted(tanks), 3)]
+            levels = {name: round(average(tanks, sample, name), 2) for name in PROPERTIES}
+            pinned = {name: {"min": level, "max": level} for name, level in levels.items()}
+            ask(client, tanks, {"liters": MAX_LITERS, **pinned})
+
+
+for check in [competing_buyers_empty_the_cellar, largest_numbers_hide_no_recipe, hardest_orders_get_an_offer]:
+    started = time.monotonic()
+    check()
+    print(f"{check.__name__}: {time.monotonic() - started:.1f} s", flush=True)
