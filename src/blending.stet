@@ -7,7 +7,7 @@ import ./target { Target, Volume }
 // The free oil, as the most that could be drawn from each tank.
 pub type Stock = Draws
 
-pub const pivots_per_recipe = 50_000
+const pivots_per_recipe = 50_000
 
 pub fn cheapest(stock: Stock, target: Target) -> Outcome<Recipe> {
   claim if result is :found(recipe) { recipe.target == target }

@@ -11,7 +11,7 @@ import ./state { change, database, Reservation, State }
 import ./target { Target }
 import ./views
 
-pub const max_open_calls = 256
+const max_open_calls = 256
 
 data Blend is Json { order: Name, target: Target }
 data Callback { call: Call, offer: Offer }
