@@ -14,3 +14,23 @@
 4. I never get a smaller volume or a looser range unless I agreed to that very offer.
 5. Oil is reserved only when I accept a recipe, and only once for each order.
 6. Once I'm told that oil is reserved, it stays mine and stays the same oil, even after a crash.
+
+## Other rules
+- An offer holds no oil and doesn't expire. The first acceptance to arrive wins, whichever order was
+  sent first.
+- An offer is withdrawn when any of its recipes no longer fits the free oil, when a tank that it
+  draws on changes its oil or price, or when its order is reserved by another call. It isn't
+  withdrawn when more or cheaper oil arrives. To get a new offer then, decline and order again.
+- A recalculation starts from the order as it was sent. Agreeing to an offer that was withdrawn
+  agrees to nothing, and an answer to a callback that isn't open is ignored.
+- The alternatives are the largest smaller volume, and then one for each range that's enough to
+  loosen by itself. If none is, several are loosened together, keeping closest to acidity, then
+  fruitiness, harvest and cost. If there's too little oil in all, those use all that's free.
+- Answering a callback with an error declines it. Declining, or an unclear answer, ends the call.
+- A tank's price may change while its oil is reserved. A reservation keeps the price that it was
+  accepted at.
+- Once an order is released or poured, its name is forgotten, and sending it again is a new order.
+- Closing a connection drops its open calls, and keeps its reservations. The server closes one after
+  an hour of silence, or after a line that isn't a single request or response with an id.
+- An unknown field in the params of a method that takes any is an error, so that a misspelled limit
+  isn't ignored.
