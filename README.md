@@ -68,7 +68,7 @@ letters, digits, dots, dashes or underscores.
 ## How cheap a recipe is
 The search is branch and bound, with a fixed amount of work for each order, and returns the
 cheapest recipe that it found. With 200 tanks, an ordinary order takes about 50 ms, and the hardest
-take under a second. It can miss a recipe that has to hit exact values (`min` equal to `max`), and
+take about a second. It can miss a recipe that has to hit exact values (`min` equal to `max`), and
 with two such properties it often does. The `reason` is then `search_limit` and not `impossible`. A
 range of even 0.01 is far easier.
 

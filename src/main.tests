@@ -376,6 +376,16 @@ test "a line that's too long is refused" {
   })
 }
 
+test "an offer waits for its answer, until the connection has been silent for an hour" {
+  (silence, is_closed, taken) = each((59m, false, "50 and 50"), (65m, true, "0 and 0"))
+  with_two_tanks(() => {
+    callback = only(send("sales", blend(1, "a", 100, "0.5")))
+    wait(silence, jumps: 10)
+    expect write_bytes("sales", answer_line(callback, yes), 1s).is_closed() == is_closed
+    expect reserved() == taken
+  })
+}
+
 test "a shutdown doesn't wait for an idle client" {
   with_server(() => {
     expect call("sales", "tanks") == "[]"
