@@ -28,7 +28,13 @@ pub type Harvest = Hundredths where 1900 <= it <= 2200  // a year, with a fracti
 pub data Oil { acidity: Acidity, fruitiness: Fruitiness, harvest: Harvest, cost: Level }
 pub Oil is Json
 
-pub fn Oil.is_same_but_for_cost(self, other: Oil) -> Bool { self == Oil { ..other, cost: @cost } }
+pub fn Oil.is_same_but_for_cost(self, other: Oil) -> Bool {
+  // The rules and the code both call this, so only this claim would notice a mistake in it.
+  claim result
+    == (@acidity == other.acidity and @fruitiness == other.fruitiness and @harvest == other.harvest)
+
+  self == Oil { ..other, cost: @cost }
+}
 
 pub type Property = acidity | fruitiness | harvest | cost
 pub Property is Json

@@ -34,7 +34,9 @@ pub fn Tank.reserve(edit self, draw: Draw) {
 // Says what the tank now holds. Reserved oil has to stay, but its price may change.
 pub fn Tank.set(edit self, liters: Liters, oil: Oil) {
   claim @reserved == old @reserved
-  claim if succeeds { @liters == liters and @oil == oil }
+  claim succeeds
+    == (old @reserved == 0 or (liters >= old @reserved and oil.is_same_but_for_cost(old @oil)))
+  claim if succeeds { @liters == liters and @oil == oil } else { self == old self }
   claim if @reserved > 0 {
     @oil.acidity == old @oil.acidity
       and @oil.fruitiness == old @oil.fruitiness
@@ -52,7 +54,7 @@ pub fn Tank.set(edit self, liters: Liters, oil: Oil) {
 // Makes reserved oil free again.
 pub fn Tank.release(edit self, liters: Liters) {
   require liters <= @reserved
-  claim @reserved == old @reserved - liters and @liters == old @liters
+  claim @reserved == old @reserved - liters and @liters == old @liters and @oil == old @oil
 
   @reserved -= liters
 }
@@ -60,7 +62,7 @@ pub fn Tank.release(edit self, liters: Liters) {
 // Takes reserved oil out of the tank.
 pub fn Tank.pour(edit self, liters: Liters) {
   require liters <= @reserved
-  claim @reserved == old @reserved - liters and @liters == old @liters - liters
+  claim @reserved == old @reserved - liters and @liters == old @liters - liters and @oil == old @oil
 
   @reserved -= liters
   @liters -= liters
