@@ -7,17 +7,26 @@ import ./target { Target, Volume }
 // The free oil, as the most that could be drawn from each tank.
 pub type Stock = Draws
 
+// Whether each of a recipe's draws is of a tank's free oil, and no more than there is.
+pub spec fn fits(recipe: Recipe, stock: [Draw]) -> Bool {
+  every draw in recipe.draws {
+    any free in stock {
+      free.tank == draw.tank and free.oil == draw.oil and draw.liters <= free.liters
+    }
+  }
+}
+
 const pivots_per_recipe = 50_000
 
 pub fn cheapest(stock: Stock, target: Target) -> Outcome<Recipe> {
-  claim if result is :found(recipe) { recipe.target == target }
+  claim if result is :found(recipe) { recipe.target == target and fits(recipe, stock) }
 
   var budget = Budget { pivots: pivots_per_recipe }
   find(stock, target, :cheapest, edit budget)
 }
 
 pub fn find(stock: Stock, target: Target, goal: Goal, edit budget: Budget) -> Outcome<Recipe> {
-  claim if result is :found(recipe) { recipe.target == target }
+  claim if result is :found(recipe) { recipe.target == target and fits(recipe, stock) }
 
   match problem_for(stock, target).solve(goal, edit budget) {
     :found(amounts) => {

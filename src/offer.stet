@@ -1,6 +1,6 @@
 // What a caller is offered for an order, and what their answer agrees to.
 import json { Json }
-import ./blending { Stock }
+import ./blending { fits, Stock }
 import ./recipe { Recipe }
 import ./relaxing
 import ./target { Target, Volume }
@@ -18,6 +18,11 @@ pub type Offer { pub readonly wanted: Target, pub readonly terms: Terms }
 // Returns none if there's no oil to offer.
 pub fn Offer.plan(stock: Stock, wanted: Target) -> Offer? {
   claim if result is some(offer) { offer.wanted == wanted }
+
+  // **Plans** use only the free oil that they were made from.
+  claim if result is some(offer) {
+    every recipe in offer.recipes() { fits(recipe, stock) }
+  }
 
   reason: Shortfall = match blending.cheapest(stock, wanted) {
     :found(recipe) => return Offer { wanted, terms: :as_ordered(recipe) }
@@ -37,6 +42,8 @@ pub fn Offer.plan(stock: Stock, wanted: Target) -> Offer? {
 }
 
 fn alternatives_to(stock: Stock, wanted: Target) -> List<Recipe> {
+  claim every recipe in result { fits(recipe, stock) }
+
   // If there's too little oil for any range to help, both the volume and the ranges give way.
   liters = Volume.of(min(wanted.liters, stock.sum(free => free.liters))) else return []
   var alternatives = List<Recipe>()

@@ -1,5 +1,5 @@
 // Finds the nearest targets that can be met, for an order that can't.
-import ./blending { Stock }
+import ./blending { fits, Stock }
 import ./oil { Hundredths, Level, Property }
 import ./recipe { Recipe }
 import ./search { Budget, Outcome }
@@ -14,6 +14,8 @@ const pivots_to_set_up = 10  // the work in a probe that needs no pivots
 
 // Returns a cheap recipe for the largest smaller volume that was found to meet the same ranges.
 pub fn smaller_volume(stock: Stock, wanted: Target) -> Recipe? {
+  claim if result is some(recipe) { fits(recipe, stock) }
+
   // Whole liters may need a certain multiple, as 1 part in 3 does, so this can't bisect.
   var liters: Int = largest_fractional_volume(stock, wanted), stride = 1, pivots = 0
   while liters >= 1 and pivots < pivots_for_volume {
@@ -49,6 +51,8 @@ fn largest_fractional_volume(stock: Stock, wanted: Target) -> Int {
 // Returns a cheap recipe for each range that's enough to loosen by itself. If none is, it returns
 // one that loosens several, and keeps closest to the earlier properties.
 pub fn looser_ranges(stock: Stock, wanted: Target) -> List<Recipe> {
+  claim every recipe in result { fits(recipe, stock) }
+
   limited = Property.all.filter(property => wanted.range(property) != Range {})
   singles = limited.filter_map(property => loosen(stock, wanted, [property]))
   if not singles.is_empty() { return singles }
@@ -57,6 +61,8 @@ pub fn looser_ranges(stock: Stock, wanted: Target) -> List<Recipe> {
 
 // Drops these properties' ranges, and then brings each back in turn, as far as it will go.
 fn loosen(stock: Stock, wanted: Target, properties: [Property]) -> Recipe? {
+  claim if result is some(recipe) { fits(recipe, stock) }
+
   var target = wanted, pivots = 0
   for property in properties { target = target.with_range(property, Range {}) }
   :found(first) = probe(stock, target, edit pivots) else return none
@@ -95,6 +101,8 @@ fn stretched(range: Range, recipe: Recipe, property: Property) -> Range {
 
 // The same draws, for a target that loosens only the ends of ranges that they miss.
 fn fitted(recipe: Recipe, wanted: Target) -> Recipe {
+  claim result.draws == recipe.draws
+
   var target = wanted
   for property in Property.all {
     target = target.with_range(property, stretched(wanted.range(property), recipe, property))
@@ -115,6 +123,9 @@ fn probe(stock: Stock, target: Target, edit pivots: Int) -> Outcome<Recipe> {
 
 // Returns the cheapest recipe that can be found for the same target.
 fn cheapened(stock: Stock, known: Recipe) -> Recipe {
+  claim result.target == known.target
+  claim if fits(known, stock) { fits(result, stock) }
+
   :found(recipe) = blending.cheapest(stock, known.target) else return known
   if recipe.total(:cost) <= known.total(:cost) { recipe } else { known }
 }

@@ -22,11 +22,15 @@ pub type Outcome<T> = found(T) | impossible | gave_up
 
 // If the budget runs out, this returns the cheapest answer so far.
 pub fn Problem.solve(self, goal: Goal, edit budget: Budget) -> Outcome<List<Int>> {
+  claim if result is :found(amounts) { are_in_stock(amounts, @stocks) }
+
   problem = @reduced() else return :impossible
   program = problem.without_rounding()
   var best = problem.cheapest_single_source(), is_complete = true, open = Heap<Node>()
   open.push(Node { least_cost: 0, narrowed: Map(), basis: program.first_basis() }, goes_before)
   while open.pop(goes_before) is some(node) {
+    invariant if best is some(answer) { are_in_stock(answer.amounts, @stocks) }
+
     if best is some(answer) and (goal is :any_answer or answer.cost <= node.least_cost) { break }
     if budget.pivots <= 0 {
       is_complete = false
@@ -53,6 +57,10 @@ pub fn Problem.solve(self, goal: Goal, edit budget: Budget) -> Outcome<List<Int>
   if is_complete { :impossible } else { :gave_up }
 }
 
+spec fn are_in_stock(amounts: [Int], stocks: [Int]) -> Bool {
+  amounts.size == stocks.size and every i in 0..amounts.size { amounts[i] <= max(stocks[i], 0) }
+}
+
 // Returns false if not even fractional amounts would do. Then no whole ones would either.
 pub fn Problem.may_be_solvable(self) -> Bool {
   if @stocks.sum() < @total { return false }
@@ -65,7 +73,10 @@ pub fn Problem.may_be_solvable(self) -> Bool {
 data Answer { amounts: List<Int>, cost: Int }
 
 fn Problem.allows(self, amounts: [Int]) -> Bool {
-  amounts.sum() == @total
+  claim if result { are_in_stock(amounts, @stocks) }
+
+  amounts.size == @stocks.size
+    and amounts.sum() == @total
     and (every i in 0..amounts.size { 0 <= amounts[i] <= @stocks[i] })
     and @limits.all(limit => limit.low <= dot(limit.weights, amounts) <= limit.high)
 }
@@ -73,6 +84,8 @@ fn Problem.allows(self, amounts: [Int]) -> Bool {
 // An order that copies one source's levels exactly is easy to meet, but the search could spend its
 // budget among cheaper mixes that just miss.
 fn Problem.cheapest_single_source(self) -> Answer? {
+  claim if result is some(answer) { are_in_stock(answer.amounts, @stocks) }
+
   var best: Answer? = none
   for source, stock in @stocks {
     cost = @costs[source] * @total
@@ -92,6 +105,8 @@ fn Problem.cheapest_single_source(self) -> Answer? {
 // Dividing a limit by its weights' common factor rounds its ends inward, which the search might
 // take forever to learn. For example, harvests only differ by whole years.
 fn Problem.reduced(self) -> Problem? {
+  claim if result is some(problem) { problem.stocks == @stocks }
+
   if @stocks.sum() < @total { return none }
   var limits = List<Limit>()
   for limit in @limits {

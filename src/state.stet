@@ -5,7 +5,7 @@ import server/rules
 import server/saved_state
 import server/store
 import ./blending { Stock }
-import ./offer { Accepted }
+import ./offer { Accepted, Offer }
 import ./oil { Liters, Name, Oil }
 import ./recipe { Draw, Recipe }
 import ./refusal { Refusal }
@@ -93,14 +93,32 @@ pub fn State.remove_tank(edit self, name: Name) {
   @tanks.remove(name)
 }
 
+spec fn State.has_free(self, draw: Draw) -> Bool {
+  @tanks.row(draw.tank) is some(source)
+    and source.oil == draw.oil
+    and source.reserved + draw.liters <= source.liters
+}
+
 pub fn State.stock(self) -> Stock {
+  claim every free in result { @has_free(free) }
+
   @tanks.all().to_list().filter_map(((name, each)) => {
     Draw { tank: name, liters: try target.Volume.of(each.free()), oil: each.oil }
   })
 }
 
 pub fn State.can_supply(self, planned: Recipe) -> Bool {
+  claim result == every draw in planned.draws { @has_free(draw) }
+
   planned.draws.all(draw => @tanks.get(draw.tank)?.can_supply(draw) else false)
+}
+
+// **A new offer** can be supplied, unless the tanks have changed. If it couldn't, its call would
+// be planned again and again.
+pub proof fn new_offer_can_be_supplied(state: State, wanted: Target) {
+  claim if Offer.plan(state.stock(), wanted) returns some(planned) {
+    every each in planned.recipes() { state.can_supply(each) }
+  }
 }
 
 // ## Reservations

@@ -1,4 +1,3 @@
-import ./offer { Offer }
 import ./samples { mild, sharp }
 import ./target { Range, Volume }
 
