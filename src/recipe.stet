@@ -13,6 +13,8 @@ pub type Draws = List<Draw> where it.size <= oil.max_tanks
 pub type Recipe { pub readonly target: Target, pub readonly draws: Draws }
   // **Recipes** add up to their target's volume, and are inside all of its ranges.
   claim meets(@draws, @target)
+  // Each draw is from a different tank, so they can be checked against the tanks one at a time.
+  claim names_no_tank_twice(@draws)
 
 pub Recipe is Equal
 pub Recipe is store.Row
@@ -41,6 +43,12 @@ spec fn meets(draws: [Draw], target: Target) -> Bool {
     )
 }
 
+pub spec fn names_no_tank_twice(draws: [Draw]) -> Bool {
+  every j in 0..draws.size {
+    every i in 0..j { draws[i].tank != draws[j].tank }
+  }
+}
+
 // Whether total / liters is in the range, with no division that could round.
 spec fn averages_within(total: Int, liters: Int, range: Range) -> Bool {
   (if range.min is some(least) { total >= least.units * liters } else { true })
@@ -48,10 +56,10 @@ spec fn averages_within(total: Int, liters: Int, range: Range) -> Bool {
 }
 
 pub fn Recipe.of(target: Target, draws: Draws) -> Recipe? {
-  claim (result is not none) == meets(draws, target)
+  claim (result is not none) == (meets(draws, target) and names_no_tank_twice(draws))
   claim if result is some(recipe) { recipe.target == target and recipe.draws == draws }
 
-  if draws.sum(draw => draw.liters) != target.liters { return none }
+  if repeats_a_tank(draws) or draws.sum(draw => draw.liters) != target.liters { return none }
   for property in Property.all {
     range = target.range(property)
     total = weighted_total(draws, property)
@@ -60,6 +68,25 @@ pub fn Recipe.of(target: Target, draws: Draws) -> Recipe? {
   }
 
   Recipe { target, draws }
+}
+
+fn repeats_a_tank(draws: Draws) -> Bool {
+  claim result == not names_no_tank_twice(draws)
+
+  var seen = Set<Name>()
+  for done, draw in draws {
+    invariant every name: Name {
+      seen.has(name) == any i in 0..done { draws[i].tank == name }
+    }
+
+    invariant every j in 0..done {
+      every i in 0..j { draws[i].tank != draws[j].tank }
+    }
+
+    if not seen.add(draw.tank) { return true }
+  }
+
+  false
 }
 
 // The sum of a property over every liter, in hundredths.

@@ -29,3 +29,11 @@ test "one liter in ten million is enough to miss a limit" {
   expect Recipe.of(target, mix(5_000_000, 5_000_000)) is not none
   expect Recipe.of(target, mix(4_999_999, 5_000_001)) is none
 }
+
+test "a recipe can't name a tank twice, next to itself or apart" {
+  [mild, sharp] = mix(4, 4) else panic("a mix has two draws")
+  draws: Draws =
+    each([mild, mild, sharp], [mild, sharp, mild], [mild, sharp, Draw { ..mild, tank: "sharp" }])
+  expect Recipe.of(Target { liters: 12 }, draws) is none
+  expect Recipe.of(Target { liters: 12 }, [mild, sharp, Draw { ..mild, tank: "spare" }]) is not none
+}
