@@ -49,6 +49,12 @@ pub spec fn names_no_tank_twice(draws: [Draw]) -> Bool {
   }
 }
 
+pub spec fn liters_from(draws: [Draw], tank: Name) -> Int {
+  claim result >= 0
+
+  draws.sum(draw => if draw.tank == tank { draw.liters } else { 0 })
+}
+
 // Whether total / liters is in the range, with no division that could round.
 spec fn averages_within(total: Int, liters: Int, range: Range) -> Bool {
   (if range.min is some(least) { total >= least.units * liters } else { true })

@@ -7,7 +7,7 @@ import server/store
 import ./blending { Stock }
 import ./offer { Accepted, Offer }
 import ./oil { Liters, Name, Oil }
-import ./recipe { Draw, Recipe }
+import ./recipe { Draw, liters_from, Recipe }
 import ./refusal { Refusal }
 import ./tank { Tank }
 import ./target { Target }
@@ -17,8 +17,10 @@ const max_reservations = 10_000
 // `wanted` is the order as it was sent, and the recipe's target is what the caller agreed to.
 pub data Reservation { wanted: Target, recipe: Recipe }
 
+pub type Tanks = store.Table<Name, Tank>
+
 pub type State {
-  pub readonly tanks: store.Table<Name, Tank> = store.Table(max_rows: oil.max_tanks),
+  pub readonly tanks: Tanks = store.Table(max_rows: oil.max_tanks),
   pub readonly reservations: store.Table<Name, Reservation> =
     store.Table(max_rows: max_reservations),
   pub readonly revision: Int = 0,  // Connections watch this count of changes.
@@ -82,25 +84,43 @@ fn keeps_reserved_oil(before: State, after: State) -> Bool {
 
 // Adds a tank, or says what one now holds.
 pub fn State.set_tank(edit self, name: Name, liters: Liters, contents: Oil) {
-  if edit @tanks.get_to_edit(name) is some(existing) { return existing.set(liters, contents) }
+  claim succeeds
+    == if (old @tanks).row(name) is some(was) {
+      was.reserved == 0 or (liters >= was.reserved and contents.is_same_but_for_cost(was.oil))
+    } else {
+      (old @tanks).size() < oil.max_tanks
+    }
+
+  claim if succeeds {
+    @tanks.row(name) is some(now)
+      and now.liters == liters
+      and now.oil == contents
+      and now.reserved == ((old @tanks).row(name)?.reserved else 0)
+      and @tanks.differs_only_at(old @tanks, name)
+  }
+
+  claim identical(@reservations, old @reservations)
+
+  if @tanks.update(name, existing => existing.set(liters, contents)) { return }
   if @tanks.size() >= oil.max_tanks { fail Refusal.too_many_tanks }
   @tanks.insert(name, Tank(liters, contents))
 }
 
 pub fn State.remove_tank(edit self, name: Name) {
+  claim succeeds == ((old @tanks).row(name)?.reserved == 0)
+  claim if succeeds {
+    @tanks.row(name) is none and @tanks.differs_only_at(old @tanks, name)
+  }
+
+  claim identical(@reservations, old @reservations)
+
   existing = @tanks.get(name) else fail Refusal.no_such_tank
   if existing.reserved > 0 { fail Refusal.oil_reserved }
   @tanks.remove(name)
 }
 
-spec fn State.has_free(self, draw: Draw) -> Bool {
-  @tanks.row(draw.tank) is some(source)
-    and source.oil == draw.oil
-    and source.reserved + draw.liters <= source.liters
-}
-
 pub fn State.stock(self) -> Stock {
-  claim every free in result { @has_free(free) }
+  claim every free in result { has_free(@tanks, free) }
 
   @tanks.all().to_list().filter_map(((name, each)) => {
     Draw { tank: name, liters: try target.Volume.of(each.free()), oil: each.oil }
@@ -108,7 +128,7 @@ pub fn State.stock(self) -> Stock {
 }
 
 pub fn State.can_supply(self, planned: Recipe) -> Bool {
-  claim result == every draw in planned.draws { @has_free(draw) }
+  claim result == every draw in planned.draws { has_free(@tanks, draw) }
 
   planned.draws.all(draw => @tanks.get(draw.tank)?.can_supply(draw) else false)
 }
@@ -132,22 +152,92 @@ pub fn State.earlier_reservation(self, order: Name, wanted: Target) -> Reservati
 
 // Returns none, and changes nothing, if the offer is out of date.
 pub fn State.reserve(edit self, order: Name, accepted: Accepted) -> Reservation? {
+  // **Reserving** works whenever the order has no reservation, its oil is free and there's room.
+  claim if (old @reservations).has(order) or not (old self).can_supply(accepted.recipe) {
+    succeeds and result is none and identical(self, old self)
+  } else if (old @reservations).size() >= max_reservations {
+    fails :too_many_reservations
+  } else {
+    succeeds and result is not none
+  }
+
+  // It saves and returns the accepted recipe, reserves just its liters, and leaves other orders.
+  claim if succeeds and result is some(saved) {
+    saved.wanted == accepted.wanted
+      and saved.recipe == accepted.recipe
+      and @reservations.row(order) == saved
+      and @reservations.differs_only_at(old @reservations, order)
+      and tanks_moved(old @tanks, @tanks, saved.recipe.draws, :reserved)
+  }
+
   if @reservations.has(order) or not @can_supply(accepted.recipe) { return none }
   if @reservations.size() >= max_reservations { fail Refusal.too_many_reservations }
-  for draw in accepted.recipe.draws { @tank_of(draw).reserve(draw) }
+  reserve_draws(edit @tanks, accepted.recipe.draws)
   reservation = Reservation { wanted: accepted.wanted, recipe: accepted.recipe }
   @reservations.insert(order, reservation)
   reservation
 }
 
+fn reserve_draws(edit tanks: Tanks, draws: [Draw]) {
+  claim if succeeds { tanks_moved(old tanks, tanks, draws, :reserved) }
+  claim if recipe.names_no_tank_twice(draws) and every draw in draws { has_free(old tanks, draw) } {
+    succeeds
+  }
+
+  spec was = tanks
+  spec is_free = recipe.names_no_tank_twice(draws) and every draw in draws { has_free(tanks, draw) }
+  for done, draw in draws {
+    invariant tanks_moved(was, tanks, draws[..done], :reserved)
+    invariant if is_free {
+      every i in done..draws.size { has_free(tanks, draws[i]) }
+    }
+
+    var source = source_of(tanks, draw)
+    source.reserve(draw)
+    tanks.put(draw.tank, source)
+  }
+}
+
 // Ends a reservation, and frees its oil for other orders.
 pub fn State.release(edit self, order: Name) {
-  for draw in @end_reservation(order).draws { @tank_of(draw).release(draw.liters) }
+  claim if (old @reservations).row(order) is some(ended) {
+    succeeds
+      and @reservations.row(order) is none
+      and @reservations.differs_only_at(old @reservations, order)
+      and tanks_moved(old @tanks, @tanks, ended.recipe.draws, :released)
+  } else {
+    fails :no_such_order
+  }
+
+  draws = @end_reservation(order).draws
+  for done, draw in draws {
+    invariant tanks_moved(old @tanks, @tanks, draws[..done], :released)
+
+    var source = source_of(@tanks, draw)
+    source.release(draw.liters)
+    @tanks.put(draw.tank, source)
+  }
 }
 
 // Ends a reservation, and takes its oil out of the tanks.
 pub fn State.pour(edit self, order: Name) {
-  for draw in @end_reservation(order).draws { @tank_of(draw).pour(draw.liters) }
+  claim if (old @reservations).row(order) is some(ended) {
+    succeeds
+      and @reservations.row(order) is none
+      and @reservations.differs_only_at(old @reservations, order)
+      and tanks_moved(old @tanks, @tanks, ended.recipe.draws, :poured)
+  } else {
+    fails :no_such_order
+  }
+
+  draws = @end_reservation(order).draws
+  for done, draw in draws {
+    invariant tanks_moved(old @tanks, @tanks, draws[..done], :poured)
+
+    var source = source_of(@tanks, draw)
+    source.pour(draw.liters)
+    @tanks.put(draw.tank, source)
+  }
 }
 
 fn State.end_reservation(edit self, order: Name) -> Recipe {
@@ -156,7 +246,32 @@ fn State.end_reservation(edit self, order: Name) -> Recipe {
   reservation.recipe
 }
 
-fn State.tank_of(edit self, draw: Draw) -> edit Tank {
-  edit found = @tanks.get_to_edit(draw.tank) else panic("a tank with reserved oil isn't removed")
-  found
+fn source_of(tanks: Tanks, draw: Draw) -> Tank {
+  tanks.get(draw.tank) else panic("a tank with reserved oil isn't removed")
+}
+
+// ## What the claims above mean
+
+spec fn has_free(tanks: Tanks, draw: Draw) -> Bool {
+  tanks.row(draw.tank) is some(source)
+    and source.oil == draw.oil
+    and source.reserved + draw.liters <= source.liters
+}
+
+spec type Move = reserved | released | poured
+
+// Whether these draws were reserved, released or poured, and nothing else happened to any tank.
+spec fn tanks_moved(before: Tanks, after: Tanks, draws: [Draw], move: Move) -> Bool {
+  every name: Name {
+    tank_moved(before.row(name), after.row(name), liters_from(draws, name), move)
+  }
+}
+
+spec fn tank_moved(before: Tank?, after: Tank?, liters: Int, move: Move) -> Bool {
+  was = before else return after is none and liters == 0
+  after is some(now) and now.oil == was.oil and match move {
+    :reserved => now.reserved == was.reserved + liters and now.liters == was.liters
+    :released => now.reserved == was.reserved - liters and now.liters == was.liters
+    :poured => now.reserved == was.reserved - liters and now.liters == was.liters - liters
+  }
 }
