@@ -1,5 +1,7 @@
 // The saved data, and the rules that every change to it has to follow. A change edits a draft,
 // which is discarded if it fails, so a method doesn't have to undo its earlier edits.
+part validity
+
 import error
 import server/rules
 import server/saved_state
@@ -47,7 +49,16 @@ pub State is saved_state.Stored {
   // This runs after every change, and nothing is saved if a rule is broken.
   fn rules(before: State, after: State, edit tx: saved_state.Tx) {
     tx.guard_rule("a tank's reserved liters are what its orders take", totals_match(before, after))
-    tx.guard_rule("reserved oil stays the same oil", keeps_reserved_oil(before, after))
+    kept_oil = tx.keeps_rule("reserved oil stays the same oil", keeps_reserved_oil(before, after))
+    proved require kept_oil
+    kept_reservations =
+      tx.keeps_rule("a reservation is never replaced", keeps_reservations(before, after))
+    proved require kept_reservations
+
+    // **Every change** keeps the state valid, including any that's added later.
+    if not tx.skips_proof {
+      proved require if before.is_valid() { after.is_valid() }
+    }
   }
 }
 
@@ -80,6 +91,10 @@ fn keeps_reserved_oil(before: State, after: State) -> Bool {
   })
 }
 
+fn keeps_reservations(before: State, after: State) -> Bool {
+  after.reservations.all_changes(before.reservations, (_, was, now) => was is none or now is none)
+}
+
 // ## Tanks
 
 // Adds a tank, or says what one now holds.
@@ -100,7 +115,9 @@ pub fn State.set_tank(edit self, name: Name, liters: Liters, contents: Oil) {
   }
 
   claim identical(@reservations, old @reservations)
+  claim if succeeds and (old self).is_valid() { @is_valid() }
 
+  proof draws_are_reserved(self)
   if @tanks.update(name, existing => existing.set(liters, contents)) { return }
   if @tanks.size() >= oil.max_tanks { fail Refusal.too_many_tanks }
   @tanks.insert(name, Tank(liters, contents))
@@ -113,7 +130,9 @@ pub fn State.remove_tank(edit self, name: Name) {
   }
 
   claim identical(@reservations, old @reservations)
+  claim if succeeds and (old self).is_valid() { @is_valid() }
 
+  proof draws_are_reserved(self)
   existing = @tanks.get(name) else fail Refusal.no_such_tank
   if existing.reserved > 0 { fail Refusal.oil_reserved }
   @tanks.remove(name)

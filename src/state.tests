@@ -96,6 +96,15 @@ test "the rules refuse changes that skip the methods" {
   other_oil.reserve(Draw { tank: "mild", liters: 60, oil: sharp })
   swapped.tanks.put("mild", other_oil)
   expect totals_match(before, swapped) and not keeps_reserved_oil(before, swapped)
+
+  // These are the same liters, so only the last rule can tell.
+  var replaced = with_order()
+  replaced.reservations.put("a", Reservation {
+    wanted: even_mix(500),
+    recipe: accepted(120).recipe,
+  })
+
+  expect totals_match(before, replaced) and not keeps_reservations(before, replaced)
 }
 
 type Few = Int where 0 <= it <= 2
@@ -129,6 +138,7 @@ test "whatever happens, every reservation could be poured" (steps: List<Step>) {
     }
 
     expect totals_match(before, state) and keeps_reserved_oil(before, state)
+    expect keeps_reservations(before, state)
     draws = state.reservations.all().values().flat_map(reservation => reservation.recipe.draws)
     for draw in draws {
       source = state.tanks.get(draw.tank) else panic("the tank is gone")
