@@ -34,10 +34,26 @@ pub fn withdrawn_line(id: Int, call: Call) -> Text {
 
 data Reply is Json { accept: Bool?, choice: Int? }
 
+spec fn says(response: rpc.Response, reply: Reply) -> Bool {
+  sent = response.result else return false
+  text = json.unmarked(sent.text())
+  is_utf8(text) and json.means_strictly(text, reply)
+}
+
 // Returns none if the answer isn't clear. An error declines, as a client with no `relax` sends one.
 pub fn read_answer(response: rpc.Response) -> Answer? {
-  result = response.result else return :decline
-  reply = json.decode_strict<Reply>(result.text()) catch _ { return none }
+  // **Answers.** Only a `choice` by itself is read as a choice, and only a plain yes as a yes.
+  claim if result is some(:choose(index)) { says(response, Reply { accept: none, choice: index }) }
+  claim every index: Int {
+    if says(response, Reply { accept: none, choice: index }) { result == :choose(index) }
+  }
+
+  claim (result == :accept) == says(response, Reply { accept: true, choice: none })
+  claim (result == :decline)
+    == (response.result is none or says(response, Reply { accept: false, choice: none }))
+
+  sent = response.result else return :decline
+  reply = json.decode_strict<Reply>(sent.text()) catch _ { return none }
   match (reply.accept, reply.choice) {
     (some(true), none) => :accept
     (some(false), none) => :decline
