@@ -14,14 +14,26 @@ import ./views
 const max_open_calls = 256
 
 data Blend is Json { order: Name, target: Target }
-data Callback { call: Call, offer: Offer }
+
+type Callback { call: Call, offer: Offer }
+  // An offer is for its own call's order, as that was sent.
+  claim @offer.wanted == @call.wanted
 
 pub type Calls {
   being_planned: Int = 0,
   unanswered: Map<Int, Callback> = Map(),
-  last_callback_id: Int = 0,  // Ids aren't reused, so a late answer can't accept a later offer.
+  last_callback_id: Int = 0,
   output: Text = "",
 }
+  // **Callback ids** aren't reused, and an open callback never changes. So a late or repeated
+  // answer can't accept another offer.
+  claim every id, _ in @unanswered { id <= @last_callback_id }
+  claim every method { @last_callback_id >= old @last_callback_id }
+  claim every method {
+    every id, callback in @unanswered {
+      id > old @last_callback_id or identical((old @unanswered).get(id), some(callback))
+    }
+  }
 
 pub fn Calls.new() -> Calls { Calls {} }
 
@@ -72,6 +84,13 @@ fn is_current(state: State, call: Call, offer: Offer) -> Bool {
 }
 
 fn Calls.make_offer(edit self, take callback: Callback) {
+  // The offer that's kept under an id is the one that's sent with it.
+  claim @last_callback_id == old @last_callback_id + 1
+  claim identical(@unanswered.get(@last_callback_id), some(old callback))
+  claim @output
+    == old @output
+      + callbacks.offer_line(@last_callback_id, (old callback).call, (old callback).offer)
+
   @last_callback_id += 1
   @output.add(callbacks.offer_line(@last_callback_id, callback.call, callback.offer))
   @unanswered[@last_callback_id] = callback

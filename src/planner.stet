@@ -3,6 +3,7 @@
 import cores
 import json { RawJson }
 import tasks
+import ./blending { Stock }
 import ./offer { Offer }
 import ./oil { Name }
 import ./state { database }
@@ -14,7 +15,13 @@ const orders_at_once = 4
 pub data Call { id: RawJson, order: Name, wanted: Target }
 
 // There's no offer if there was no free oil.
-pub data Plan { call: Call, offer: Offer? }
+pub type Plan { pub readonly call: Call, pub readonly offer: Offer? }
+  claim if @offer is some(offer) { offer.wanted == @call.wanted }
+
+pub fn Plan.new(take call: Call, stock: Stock) -> Plan {
+  offer = Offer.plan(stock, call.wanted)
+  Plan { call, offer }
+}
 
 pub shared port Planner = Queues { notify, add, next, finish, note_change, has_news, take_news }
 
@@ -76,8 +83,7 @@ fn watch_state() {
 fn plan_calls() {
   while Planner.notify().wait_for_item(() => Planner.next()) is :ok(call) {
     stock = database.state().stock()
-    wanted = call.wanted
-    offer = cores.compute(() => Offer.plan(stock, wanted)) else return
-    Planner.finish(Plan { call, offer })
+    plan = cores.compute(() => Plan(call, stock)) else return
+    Planner.finish(plan)
   }
 }
