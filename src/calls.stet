@@ -2,9 +2,10 @@
 // to a callback. An offer holds no oil, so a call is planned again whenever its oil is taken.
 import json { Json }
 import ./callbacks
-import ./offer { Offer }
+import ./offer { Accepted, Offer }
 import ./oil { Name }
 import ./planner { Call, Plan, Planner }
+import ./recipe { Recipe }
 import ./refusal { Refusal }
 import ./rpc
 import ./state { change, database, Reservation, State }
@@ -103,21 +104,73 @@ fn Calls.withdraw(edit self, id: Int, call: Call) {
 
 // An answer to a callback that isn't open is ignored, since it may have crossed a withdrawal.
 pub fn Calls.hear_answer(edit self, response: rpc.Response) {
+  spec asked = (old self).callback_for(response)
+
+  // **An answer** closes its own callback and no other, and does nothing if that isn't open.
+  claim if asked is none { identical(self, old self) }
+  claim @callback_for(response) is none
+  claim every id, _ in old @unanswered { @unanswered.has(id) or id == response.id.text().to_int() }
+
+  // It asks for one reservation if it accepts that callback's offer, and otherwise for none.
+  claim save_reservation.calls.size == if agreed_to(asked, response) is none { 0 } else { 1 }
+  claim before save_reservation(order, accepted) {
+    asked is some(callback)
+      and order == callback.call.order
+      and accepted.wanted == callback.call.wanted
+      and accepted.recipe == agreed_to(asked, response)
+  }
+
+  // Once that's saved, its call is answered with that very recipe.
+  claim every save_reservation(_, _) returned outcome {
+    if outcome is some(saved) {
+      asked is some(callback)
+        and saved.wanted == callback.call.wanted
+        and saved.recipe == agreed_to(asked, response)
+        and @output == old @output + reservation_line(callback.call, saved)
+    }
+  }
+
   id = response.id.text().to_int() else return
   Callback { call, offer } = @unanswered.swap_remove(id) else return
   answer = callbacks.read_answer(response) else return @refuse(call, :bad_answer)
   if answer is :decline { return @refuse(call, :declined) }
   accepted = offer.accepted_by(answer) else return @refuse(call, :bad_answer)
 
-  reserved = change(state => state.reserve(call.order, accepted)) catch reason {
-    return @refuse(call, reason)
-  }
+  reserved = save_reservation(call.order, accepted) catch reason { return @refuse(call, reason) }
 
   if reserved is some(reservation) { @complete(call, reservation) } else { @withdraw(id, call) }
 }
 
+spec fn Calls.callback_for(self, response: rpc.Response) -> Callback? {
+  @unanswered.get(try response.id.text().to_int())
+}
+
+// The recipe that a response agrees to, if any.
+spec fn agreed_to(asked: Callback?, response: rpc.Response) -> Recipe? {
+  match ((try asked).offer.terms, try callbacks.read_answer(response)) {
+    (:as_ordered(recipe), :accept) => recipe
+    (:relaxed(_, alternatives), :choose(index)) => alternatives.get(index)
+    else => none
+  }
+}
+
+// Returns none if the offer is out of date.
+fn save_reservation(order: Name, accepted: Accepted) -> Reservation? {
+  claim if succeeds and result is some(saved) {
+    saved.wanted == accepted.wanted and saved.recipe == accepted.recipe
+  }
+
+  claim before State.reserve(_, name, taken) { name == order and identical(taken, accepted) }
+
+  change(state => state.reserve(order, accepted))
+}
+
 fn Calls.complete(edit self, call: Call, reservation: Reservation) {
-  @output.add(rpc.result_line(call.id, views.of_reservation(call.order, reservation)))
+  @output.add(reservation_line(call, reservation))
+}
+
+fn reservation_line(call: Call, reservation: Reservation) -> Text {
+  rpc.result_line(call.id, views.of_reservation(call.order, reservation))
 }
 
 fn Calls.refuse(edit self, call: Call, reason: Refusal) {

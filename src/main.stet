@@ -7,8 +7,13 @@ import system
 import tasks
 import server/listener
 import server/saved_state
+import ./calls
 import ./state { database }
 import ./talk
+
+// **Only an answer** to a callback reserves oil, so the claims on `hear_answer` cover every way.
+claim never uses state.State.reserve except [calls.save_reservation]
+claim never uses calls.save_reservation except [calls.Calls.hear_answer]
 
 data Options is cli.Cli {
   listen: net.Address,  // where clients connect
