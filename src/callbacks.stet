@@ -1,8 +1,8 @@
 // The callbacks that the server makes during a `blend` call, and the answers that it takes.
 import json { Json, RawJson }
+import ./blend_call { Call }
 import ./offer { Answer, Offer, Shortfall }
 import ./oil { Name }
-import ./planner { Call }
 import ./rpc
 import ./views { RecipeView }
 
@@ -35,9 +35,7 @@ pub fn withdrawn_line(id: Int, call: Call) -> Text {
 data Reply is Json { accept: Bool?, choice: Int? }
 
 spec fn says(response: rpc.Response, reply: Reply) -> Bool {
-  sent = response.result else return false
-  text = json.unmarked(sent.text())
-  is_utf8(text) and json.means_strictly(text, reply)
+  response.result is some(sent) and rpc.says(sent.text(), reply)
 }
 
 // Returns none if the answer isn't clear. An error declines, as a client with no `relax` sends one.

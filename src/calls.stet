@@ -1,20 +1,18 @@
 // One connection's open `blend` calls. Each is either with the planner, or waiting for the answer
 // to a callback. An offer holds no oil, so a call is planned again whenever its oil is taken.
-import json { Json }
+import server/saved_state
+import ./blend_call { Call }
 import ./callbacks
 import ./offer { Accepted, Offer }
 import ./oil { Name }
-import ./planner { Call, Plan, Planner }
+import ./planner { Plan, Planner }
 import ./recipe { Recipe }
 import ./refusal { Refusal }
 import ./rpc
 import ./state { change, database, Reservation, State }
-import ./target { Target }
 import ./views
 
 const max_open_calls = 256
-
-data Blend is Json { order: Name, target: Target }
 
 type Callback { call: Call, offer: Offer }
   // An offer is for its own call's order, as that was sent.
@@ -42,13 +40,15 @@ pub fn Calls.new() -> Calls { Calls {} }
 pub fn Calls.take_output(edit self) -> Text { replace(edit @output, "") }
 
 pub fn Calls.open(edit self, request: rpc.Request) {
-  params = request.read_params<Blend>()
+  call = Call.read(request)
   if @being_planned + @unanswered.size >= max_open_calls { fail Refusal.too_many_calls }
-  @plan(Call { id: request.id, order: params.order, wanted: params.target })
+  @plan(call)
 }
 
 // Always plans for the order as it was sent, since an agreement covers only its own offer.
 fn Calls.plan(edit self, call: Call) {
+  claim before Calls.complete(_, told, reservation) { is_saved(told, reservation) }
+
   earlier = database.state().earlier_reservation(call.order, call.wanted) catch reason {
     return @refuse(call, reason)
   }
@@ -120,7 +120,8 @@ pub fn Calls.hear_answer(edit self, response: rpc.Response) {
       and accepted.recipe == agreed_to(asked, response)
   }
 
-  // Once that's saved, its call is answered with that very recipe.
+  // Once that's saved, and no sooner, its call is answered with that very recipe.
+  claim before Calls.complete(_, told, reservation) { is_saved(told, reservation) }
   claim every save_reservation(_, _) returned outcome {
     if outcome is some(saved) {
       asked is some(callback)
@@ -163,6 +164,19 @@ fn save_reservation(order: Name, accepted: Accepted) -> Reservation? {
   claim before State.reserve(_, name, taken) { name == order and identical(taken, accepted) }
 
   change(state => state.reserve(order, accepted))
+}
+
+// Whether the store has saved or shown this reservation, for this call's order and target.
+spec fn is_saved(call: Call, reservation: Reservation) -> Bool {
+  was_saved = any save_reservation(order, _) returned some(saved) {
+    order == call.order and saved == reservation
+  }
+
+  was_read = any saved_state.Database<State>.state(_) returned seen {
+    seen.reservations.row(call.order) == reservation
+  }
+
+  reservation.wanted == call.wanted and (was_saved or was_read)
 }
 
 fn Calls.complete(edit self, call: Call, reservation: Reservation) {

@@ -15,6 +15,9 @@ import ./talk
 claim never uses state.State.reserve except [calls.save_reservation]
 claim never uses calls.save_reservation except [calls.Calls.hear_answer]
 
+// These two prove that a `blend` call is only told of a reservation that's on disk.
+claim never uses calls.Calls.complete except [calls.Calls.hear_answer, calls.Calls.plan]
+
 data Options is cli.Cli {
   listen: net.Address,  // where clients connect
   data: cli.File?,      // the folder for tanks and reservations (data by default)

@@ -1,18 +1,13 @@
 // Plans one connection's orders on helper threads, so that it can go on reading meanwhile. It
 // also wakes the connection when the saved state changes.
 import cores
-import json { RawJson }
 import tasks
+import ./blend_call { Call }
 import ./blending { Stock }
 import ./offer { Offer }
-import ./oil { Name }
 import ./state { database }
-import ./target { Target }
 
 const orders_at_once = 4
-
-// An open `blend` call, and its request's id.
-pub data Call { id: RawJson, order: Name, wanted: Target }
 
 // There's no offer if there was no free oil.
 pub type Plan { pub readonly call: Call, pub readonly offer: Offer? }

@@ -35,11 +35,16 @@ pub fn parse(line: [u8]) -> Message fails Error {
   }
 }
 
+pub fn Request.params_text(self) -> Str { @params?.text() else `{}` }
+
+// Whether some JSON stands for this value, and has no other fields.
+pub spec fn says<T: Json>(text: [u8], value: T) -> Bool {
+  is_utf8(json.unmarked(text)) and json.means_strictly(json.unmarked(text), value)
+}
+
 // An unknown field is an error, so that a misspelled limit can't be ignored.
 pub fn Request.read_params<T: Json + Owned>(self) -> T fails Error {
-  json.decode_strict<T>(@params?.text() else `{}`) catch e {
-    fail Error { code: -32602, message: "{e}" }
-  }
+  json.decode_strict<T>(@params_text()) catch e { fail Error { code: -32602, message: "{e}" } }
 }
 
 pub fn invalid_request(message: Str) -> Error { Error { code: -32600, message } }
