@@ -11,6 +11,31 @@ data Relax is Json { call: RawJson, order: Name, reason: Shortfall, alternatives
 data Withdrawn is Json { call: RawJson, order: Name, callback: Int }
 
 pub fn offer_line(id: Int, call: Call, offer: Offer) -> Text {
+  // **A callback** shows its offer's recipes, in the order that a choice counts them. Only a recipe
+  // for the order itself is sent as a `confirm`.
+  claim if offer.terms is :as_ordered(recipe) {
+    any rpc.request_line<Confirm>(sent_id, method, params) returned line {
+      line == result
+        and sent_id == id
+        and method == "confirm"
+        and identical(params.call, call.id)
+        and params.order == call.order
+        and views.shows(params.recipe, recipe)
+    }
+  }
+
+  claim if offer.terms is :relaxed(_, recipes) {
+    any rpc.request_line<Relax>(sent_id, method, params) returned line {
+      line == result
+        and sent_id == id
+        and method == "relax"
+        and identical(params.call, call.id)
+        and params.order == call.order
+        and params.alternatives.size == recipes.size
+        and every i, recipe in recipes { views.shows(params.alternatives[i], recipe) }
+    }
+  }
+
   match offer.terms {
     :as_ordered(recipe) => {
       params = Confirm { call: call.id, order: call.order, recipe: views.of_recipe(recipe) }

@@ -100,6 +100,10 @@ fn weighted_total(draws: Draws, property: Property) -> Int {
   draws.sum(draw => draw.liters * draw.oil.level(property).units)
 }
 
-pub fn Recipe.total(self, property: Property) -> Int { weighted_total(@draws, property) }
+pub fn Recipe.total(self, property: Property) -> Int {
+  claim averages_within(result, @target.liters, @target.range(property)) by { cases property }
+
+  weighted_total(@draws, property)
+}
 
 pub fn Recipe.total_cost(self) -> Hundredths { Hundredths.units(@total(:cost)) }
