@@ -161,6 +161,7 @@ fn save_reservation(order: Name, accepted: Accepted) -> Reservation? {
     saved.wanted == accepted.wanted and saved.recipe == accepted.recipe
   }
 
+  claim if succeeds { saved_state.Database.change returned _ }
   claim before State.reserve(_, name, taken) { name == order and identical(taken, accepted) }
 
   change(state => state.reserve(order, accepted))

@@ -8,6 +8,7 @@ import tasks
 import server/listener
 import server/saved_state
 import ./calls
+import ./methods
 import ./state { database }
 import ./talk
 
@@ -17,6 +18,10 @@ claim never uses calls.save_reservation except [calls.Calls.hear_answer]
 
 // These two prove that a `blend` call is only told of a reservation that's on disk.
 claim never uses calls.Calls.complete except [calls.Calls.hear_answer, calls.Calls.plan]
+
+// An order is only released or poured by a request, and never by a timeout or a lost connection.
+claim never uses state.State.release except [methods.respond]
+claim never uses state.State.pour except [methods.respond]
 
 data Options is cli.Cli {
   listen: net.Address,  // where clients connect

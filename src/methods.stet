@@ -1,9 +1,10 @@
 // The methods that are answered at once. A write is answered when it's safely on disk.
 import json { Json }
+import server/saved_state
 import ./oil { Liters, Name, Oil }
 import ./refusal { Refusal }
 import ./rpc
-import ./state { change, database }
+import ./state { change, database, State }
 import ./views
 
 data SetTank is Json { tank: Name, liters: Liters, oil: Oil }
@@ -12,6 +13,15 @@ data OneOrder is Json { order: Name }
 
 // Returns the line that answers the request.
 pub fn respond(request: rpc.Request) -> Text fails rpc.Error | Refusal {
+  // **A reservation ends** only in the way that a request names, and for the order that it names.
+  claim before State.release(_, order) { asks(request, "release", order) }
+  claim before State.pour(_, order) { asks(request, "pour", order) }
+
+  // A write that isn't saved is never reported as done.
+  claim if succeeds and request.method is "set_tank" | "remove_tank" | "release" | "pour" {
+    saved_state.Database.change returned _
+  }
+
   match request.method {
     "tanks" => return rpc.result_line(request.id, views.of_tanks(database.state()))
     "reservations" => {
@@ -42,4 +52,8 @@ pub fn respond(request: rpc.Request) -> Text fails rpc.Error | Refusal {
   }
 
   rpc.result_line(request.id, true)
+}
+
+spec fn asks(request: rpc.Request, method: Str, order: Name) -> Bool {
+  request.method == method and rpc.says(request.params_text(), OneOrder { order })
 }
