@@ -14,6 +14,12 @@ pub type Terms = as_ordered(Recipe) | relaxed(reason: Shortfall, alternatives: L
 pub type Offer { pub readonly wanted: Target, pub readonly terms: Terms }
   // A recipe that's offered as ordered is for exactly the order's volume and ranges.
   claim if @terms is :as_ordered(recipe) { recipe.target == @wanted }
+  // **Alternatives** differ from the order, but never by more liters or a narrower range.
+  claim if @terms is :relaxed(_, alternatives) {
+    not alternatives.is_empty() and every recipe in alternatives {
+      recipe.target != @wanted and recipe.target.relaxes(@wanted)
+    }
+  }
 
 // Returns none if there's no oil to offer.
 pub fn Offer.plan(stock: Stock, wanted: Target) -> Offer? {
@@ -42,7 +48,7 @@ pub fn Offer.plan(stock: Stock, wanted: Target) -> Offer? {
 }
 
 fn alternatives_to(stock: Stock, wanted: Target) -> List<Recipe> {
-  claim every recipe in result { fits(recipe, stock) }
+  claim every recipe in result { fits(recipe, stock) and recipe.target.relaxes(wanted) }
 
   // If there's too little oil for any range to help, both the volume and the ranges give way.
   liters = Volume.of(min(wanted.liters, stock.sum(free => free.liters))) else return []

@@ -14,11 +14,13 @@ const pivots_to_set_up = 10  // the work in a probe that needs no pivots
 
 // Returns a cheap recipe for the largest smaller volume that was found to meet the same ranges.
 pub fn smaller_volume(stock: Stock, wanted: Target) -> Recipe? {
-  claim if result is some(recipe) { fits(recipe, stock) }
+  claim if result is some(recipe) { fits(recipe, stock) and recipe.target.relaxes(wanted) }
 
   // Whole liters may need a certain multiple, as 1 part in 3 does, so this can't bisect.
   var liters: Int = largest_fractional_volume(stock, wanted), stride = 1, pivots = 0
   while liters >= 1 and pivots < pivots_for_volume {
+    invariant liters < wanted.liters and stride >= 1
+
     match probe(stock, Target { ..wanted, liters: Volume(liters) }, edit pivots) {
       :found(recipe) => return cheapened(stock, recipe)
       :impossible => {}
@@ -33,6 +35,8 @@ pub fn smaller_volume(stock: Stock, wanted: Target) -> Recipe? {
 
 // The most that could be blended below the wanted volume, if liters could be split.
 fn largest_fractional_volume(stock: Stock, wanted: Target) -> Int {
+  claim result < wanted.liters
+
   var possible = 0, too_much: Int = wanted.liters
   while too_much - possible > 1 {
     liters = Volume((possible + too_much) / 2)
@@ -51,7 +55,7 @@ fn largest_fractional_volume(stock: Stock, wanted: Target) -> Int {
 // Returns a cheap recipe for each range that's enough to loosen by itself. If none is, it returns
 // one that loosens several, and keeps closest to the earlier properties.
 pub fn looser_ranges(stock: Stock, wanted: Target) -> List<Recipe> {
-  claim every recipe in result { fits(recipe, stock) }
+  claim every recipe in result { fits(recipe, stock) and recipe.target.relaxes(wanted) }
 
   limited = Property.all.filter(property => wanted.range(property) != Range {})
   singles = limited.filter_map(property => loosen(stock, wanted, [property]))
@@ -61,7 +65,7 @@ pub fn looser_ranges(stock: Stock, wanted: Target) -> List<Recipe> {
 
 // Drops these properties' ranges, and then brings each back in turn, as far as it will go.
 fn loosen(stock: Stock, wanted: Target, properties: [Property]) -> Recipe? {
-  claim if result is some(recipe) { fits(recipe, stock) }
+  claim if result is some(recipe) { fits(recipe, stock) and recipe.target.relaxes(wanted) }
 
   var target = wanted, pivots = 0
   for property in properties { target = target.with_range(property, Range {}) }
@@ -101,7 +105,7 @@ fn stretched(range: Range, recipe: Recipe, property: Property) -> Range {
 
 // The same draws, for a target that loosens only the ends of ranges that they miss.
 fn fitted(recipe: Recipe, wanted: Target) -> Recipe {
-  claim result.draws == recipe.draws
+  claim result.draws == recipe.draws and result.target.relaxes(wanted)
 
   var target = wanted
   for property in Property.all {

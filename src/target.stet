@@ -53,3 +53,16 @@ pub fn Range.widened(self, by: Size) -> Range {
 pub fn Range.stretched_to(self, low: Level, high: Level) -> Range {
   Range { min: @min.map(least => min(least, low)), max: @max.map(most => max(most, high)) }
 }
+
+// Whether this asks for no more liters than `wanted`, and no range of it is any narrower.
+pub spec fn Target.relaxes(self, wanted: Target) -> Bool {
+  @liters <= wanted.liters
+    and @acidity.covers(wanted.acidity)
+    and @fruitiness.covers(wanted.fruitiness)
+    and @harvest.covers(wanted.harvest)
+    and @cost.covers(wanted.cost)
+}
+
+spec fn Range.covers(self, other: Range) -> Bool {
+  @low() <= other.low() and other.high() <= @high()
+}
