@@ -164,6 +164,19 @@ test "an error declines an offer, and so does leaving, and nobody else can answe
   })
 }
 
+test "an answer with any other id is ignored, and leaves the offer open" {
+  with_two_tanks(() => {
+    callback = only(send("sales", blend(7, "a", 100, "0.5")))
+    expect field(callback, "id") == "1"
+    for id in ["0", "2", "7", "-1", "1.5", `"1"`, "[1]", "18446744073709551617"] {
+      expect answer("sales", `{"id":` + id + "}", yes) == []
+    }
+
+    expect reserved() == "0 and 0"
+    expect field(only(answer("sales", callback, yes)), "result.order") == `"a"`
+  })
+}
+
 test "a misspelled or senseless limit is refused" {
   target = each(
     `{"liters":0}`,
@@ -250,12 +263,35 @@ test "a change to a tank withdraws the offers that drew on it" {
   })
 }
 
+test "a recipe whose oil is taken while it's being planned is never offered" {
+  with_two_tanks(() => {
+    first = only(send("sales", blend(1, "a", 80, "0.8")))
+    set_disk_fault(:slow(500ms))  // The second order is planned while the first is being saved.
+    lines = send("sales", blend(2, "b", 80, "0.8") + answer_line(first, yes))
+    expect lines.map(line => field(line, "method")) == ["", `"confirm"`]
+    expect field(lines[1], "params.recipe.draws") == draws(60, 20)
+  })
+}
+
 test "an order that's open twice is reserved once, and both calls return it" {
   with_two_tanks(() => {
     order = blend(1, "a", 10, "0.5")
     _ = send("export", order)
     response = only(answer("sales", only(send("sales", order)), yes))
     expect send("export", "").last() == response
+    expect reserved() == "5 and 5"
+  })
+}
+
+test "two acceptances of one order that wait for the same slow disk reserve it once" {
+  with_two_tanks(() => {
+    sellers = ["sales", "export"]
+    callbacks = sellers.map(seller => only(send(seller, blend(1, "a", 10, "0.5"))))
+    set_disk_fault(:slow(500ms))
+    replies =
+      simulate(only: [], () => tasks.map_index(2, i => answer(sellers[i], callbacks[i], yes)))
+    expect replies.map(lines => lines.size).sorted() == [1, 2]  // The loser's offer is withdrawn.
+    expect replies[0].last() == replies[1].last()
     expect reserved() == "5 and 5"
   })
 }
@@ -297,6 +333,171 @@ test "when three clients race for two orders' oil, two get it" {
   })
 }
 
+// ## Against a plain ledger
+
+type Seller = sales | export
+type Order = a | b | c
+type Source = mild | sharp
+type Amount = Int where 1 <= it <= 120
+type Index = Int where 0 <= it <= 2
+
+type Action =
+  | order(Seller, Order, Amount)
+  | agree(Seller, callbacks_ago: Index, choice: Index)
+  | release(Order)
+  | pour(Order)
+  | fill(Source, Amount)
+  | lose_power
+
+type Actions = List<Action> where it.size <= 24
+
+// What the clients know from the lines that they've exchanged. It uses none of the server's code.
+data Ledger {
+  liters: List<Int> = [100, 100],
+  callbacks: List<List<Text>> = [[], []],
+  closed: Set<(Seller, Text)> = Set(),
+  recipes: Map<Text, Text> = Map(),
+}
+
+fn drawn(recipe: Str, source: Source) -> Int {
+  ["draws.0", "draws.1"]
+    .filter(draw => field(recipe, "{draw}.tank") == "\"{source.name}\"")
+    .sum(draw => {
+      field(recipe, "{draw}.liters").to_int() else panic("a draw is in whole liters")
+    })
+}
+
+fn Ledger.reserved_in(self, source: Source) -> Int {
+  @recipes.values().sum(recipe => drawn(recipe, source))
+}
+
+fn Ledger.hear(edit self, seller: Seller, lines: [Text]) {
+  for line in lines {
+    match field(line, "method") {
+      `"confirm"` | `"relax"` => @callbacks[Int(seller)].push(line)
+      `"withdrawn"` => @closed.add((seller, field(line, "params.callback")))
+      else => {}
+    }
+  }
+}
+
+// Every withdrawal has been heard, so agreeing to a callback that's still open has to work.
+fn Ledger.agree(edit self, seller: Seller, callback: Str, choice: Index) {
+  (reply, recipe) = if field(callback, "method") == `"confirm"` {
+    ("{yes}", field(callback, "params.recipe"))
+  } else {
+    (`{"choice":` + "{choice}}", field(callback, "params.alternatives.{choice}"))
+  }
+
+  lines = answer(seller.name, callback, reply)
+  if not @closed.add((seller, field(callback, "id"))) {
+    expect lines == []
+  } else if recipe == "" {
+    expect field(only(lines), "error.code") == "11"
+  } else {
+    order = field(callback, "params.order").replace(`"`, "")
+    expect not @recipes.has(order)
+    expect field(lines[0], "id") == field(callback, "params.call")
+    expect field(lines[0], "result.recipe") == recipe
+    @recipes[order] = recipe
+  }
+
+  @hear(seller, lines)
+}
+
+fn Ledger.end(edit self, method: Str, order: Order) -> Text? {
+  recipe = @recipes.swap_remove(order.name)
+  expect call("cellar", method, one_order(order)) == if recipe is none { "error 5" } else { "true" }
+  recipe
+}
+
+fn one_order(order: Order) -> Text { `{"order":"` + order.name + `"}` }
+
+fn Ledger.act(edit self, id: Int, action: Action) {
+  match action {
+    :order(seller, order, liters) =>
+      @hear(seller, send(seller.name, blend(id, order.name, liters, "0.3")))
+    :agree(seller, ago, choice) => {
+      callbacks = @callbacks[Int(seller)].reversed()
+      if callbacks.get(ago) is some(callback) { @agree(seller, callback, choice) }
+    }
+    :release(order) => _ = @end("release", order)
+    :pour(order) => if @end("pour", order) is some(recipe) {
+      for source in Source.all { @liters[Int(source)] -= drawn(recipe, source) }
+    }
+    :fill(source, liters) => {
+      params = if source is :mild {
+        tank("mild", liters, "0.2", "8")
+      } else {
+        tank("sharp", liters, "0.8", "5")
+      }
+
+      is_enough = liters >= @reserved_in(source)
+      expect call("cellar", "set_tank", params) == if is_enough { "true" } else { "error 4" }
+      if is_enough { @liters[Int(source)] = liters }
+    }
+    :lose_power => {
+      power_loss()
+      for connection in ["sales", "export", "cellar"] { close(connection) }
+      start([])
+      self = Ledger { liters: @liters, recipes: @recipes }
+    }
+  }
+}
+
+fn Ledger.audit(self) {
+  tanks = call("cellar", "tanks")
+  for i, source in Source.all {
+    expect field(tanks, "{i}.liters") == "{@liters[i]}"
+    expect field(tanks, "{i}.reserved") == "{@reserved_in(source)}"
+    expect @reserved_in(source) <= @liters[i]
+  }
+
+  for order in Order.all {
+    saved = field(call("cellar", "reservation", one_order(order)), "recipe")
+    expect saved == (@recipes.get(order.name) else "")
+  }
+}
+
+fn play(actions: [Action]) {
+  with_two_tanks(() => {
+    var ledger = Ledger {}
+    for id, action in actions {
+      ledger.act(id, action)
+      for seller in Seller.all { ledger.hear(seller, send(seller.name, "")) }
+      ledger.audit()
+    }
+  })
+}
+
+test "two sellers' orders, late answers and power cuts agree with a plain ledger" (
+  actions: Actions,
+) {
+  // Rival offers are open from the start, so that even a short list has something to answer.
+  rivals: List<Action> = [:order(:sales, :a, 70), :order(:export, :b, 70), :order(:export, :a, 20)]
+  play(rivals + actions)
+}
+
+test "so does a day with every kind of step" {
+  play([
+    :order(:sales, :a, 70),
+    :order(:export, :b, 70),
+    :agree(:sales, 0, 0),
+    :agree(:export, 1, 0),
+    :agree(:export, 0, 1),
+    :order(:sales, :c, 120),
+    :agree(:sales, 0, 2),
+    :fill(:mild, 99),
+    :fill(:mild, 110),
+    :lose_power,
+    :pour(:a),
+    :release(:b),
+    :pour(:b),
+    :order(:sales, :a, 30),
+    :agree(:sales, 0, 0),
+  ])
+}
+
 // ## Failures
 
 // This runs many times, with a crash, a power loss or a disk fault at each step in turn.
@@ -308,6 +509,34 @@ test "whatever fails, a recipe is reserved whole or not at all, and a confirmed 
 
     kept = (call("audit", "reservations"), reserved())
     expect kept == (`["a"]`, "50 and 50") or (kept == ("[]", "0 and 0") and not was_confirmed)
+  })
+}
+
+test "whatever fails, an order is released or poured whole or not at all" {
+  (method, liters_left) = each(("release", "100"), ("pour", "50"))
+  with_two_tanks(() => {
+    _ = buy("sales", blend(1, "a", 100, "0.5"))
+    reply = simulate(() => call("cellar", method, `{"order":"a"}`))
+
+    wait(10s)  // A save can outlive its connection, and mustn't land between the reads below.
+    tanks = call("audit", "tanks")
+    kept = (
+      call("audit", "reservations"),
+      reserved(),
+      field(tanks, "0.liters"),
+      field(tanks, "1.liters"),
+    )
+    expect kept == ("[]", "0 and 0", liters_left, liters_left)
+      or (kept == (`["a"]`, "50 and 50", "100", "100") and reply != "true")
+  })
+}
+
+test "an accepted recipe that can't be saved ends its call with an error" {
+  with_two_tanks(() => {
+    callback = only(send("sales", blend(1, "a", 100, "0.5")))
+    set_disk_fault(:full)
+    expect field(only(answer("sales", callback, yes)), "error.code") == "1"
+    expect reserved() == "0 and 0"
   })
 }
 
