@@ -500,15 +500,36 @@ test "so does a day with every kind of step" {
 
 // ## Failures
 
+// `lines` are what the caller heard after accepting 50 liters from each tank.
+fn expect_whole_or_nothing(lines: [Text]) {
+  was_confirmed = lines.any(line => field(line, "result") != "")
+
+  // A save can outlive its connection, and mustn't land between the two reads below.
+  if not was_confirmed {
+    expect reserved() is "50 and 50" | "0 and 0"
+    wait(10s)
+  }
+
+  kept = (call("audit", "reservations"), reserved())
+  expect kept == (`["a"]`, "50 and 50") or (kept == ("[]", "0 and 0") and not was_confirmed)
+}
+
 // This runs many times, with a crash, a power loss or a disk fault at each step in turn.
 test "whatever fails, a recipe is reserved whole or not at all, and a confirmed one is kept" {
   with_two_tanks(() => {
     callback = only(send("sales", blend(1, "a", 100, "0.5")))
-    lines = simulate(() => answer("sales", callback, yes))
-    was_confirmed = lines.any(line => field(line, "result") != "")
+    expect_whole_or_nothing(simulate(() => answer("sales", callback, yes)))
+  })
+}
 
-    kept = (call("audit", "reservations"), reserved())
-    expect kept == (`["a"]`, "50 and 50") or (kept == ("[]", "0 and 0") and not was_confirmed)
+const reset_during_slow_save = "random_fault(step, 1), random_fault(step, 2), random_fault(step, 5), order(3223889472), dice(666)"
+
+test "a recipe is reserved whole if its connection is reset during a slow save" {
+  with_two_tanks(() => {
+    callback = only(send("sales", blend(1, "a", 100, "0.5")))
+    lines = simulate(replay: reset_during_slow_save, () => answer("sales", callback, yes))
+    expect_whole_or_nothing(lines)
+    expect lines == [] and reserved() == "50 and 50"
   })
 }
 
