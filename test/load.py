@@ -17,7 +17,7 @@ from fractions import Fraction
 
 PORT = int(os.environ["PORT"])
 PROPERTIES = ["acidity", "fruitiness", "harvest", "cost"]
-MAX_TANKS, MAX_LITERS, MAX_OPEN_CALLS = 200, 10_000_000, 256
+MAX_TANKS, MAX_LITERS, MAX_OPEN_CALLS, MAX_NAME = 200, 10_000_000, 256, 64
 
 
 @contextmanager
@@ -83,6 +83,7 @@ def average(tanks, draws, name):
 def check_recipe(tanks, recipe):
     draws, target = recipe["draws"], recipe["target"]
     assert all(type(draw["liters"]) is int and draw["liters"] > 0 for draw in draws)
+    assert len({draw["tank"] for draw in draws}) == len(draws)
     assert sum(draw["liters"] for draw in draws) == target["liters"]
     assert recipe["total_cost"] == average(tanks, draws, "cost") * target["liters"]
     for name in PROPERTIES:
@@ -195,7 +196,34 @@ def hardest_orders_get_an_offer():
             ask(client, tanks, {"liters": MAX_LITERS, **pinned})
 
 
-for check in [competing_buyers_empty_the_cellar, largest_numbers_hide_no_recipe, hardest_orders_get_an_offer]:
+def widest_recipe_is_kept_and_poured():
+    """Its draws name every tank, and each name is as long as it can be."""
+    rng, order = random.Random(4), "o" * MAX_NAME
+    tanks = {f"{i:0{MAX_NAME}}": {"liters": MAX_LITERS // MAX_TANKS, "oil": extreme_oil(rng)} for i in range(MAX_TANKS)}
+    with server("wide"):
+        client, target = Client(), {"liters": MAX_LITERS}
+        for name, tank in tanks.items():
+            client.call("set_tank", tank=name, **tank)
+        client.send(id=0, method="blend", params={"order": order, "target": target})
+        callback = client.receive()
+        [recipe] = offered_recipes(tanks, target, callback)
+        assert len(recipe["draws"]) == MAX_TANKS
+        client.send(id=callback["id"], result={"accept": True})
+        assert client.receive()["result"]["recipe"] == recipe
+
+    with server("wide"):
+        client = Client()
+        assert client.call("reservation", order=order)["recipe"] == recipe
+        assert client.call("pour", order=order)
+        assert [(tank["liters"], tank["reserved"]) for tank in client.call("tanks")] == [(0, 0)] * MAX_TANKS
+
+
+for check in [
+    competing_buyers_empty_the_cellar,
+    largest_numbers_hide_no_recipe,
+    hardest_orders_get_an_offer,
+    widest_recipe_is_kept_and_poured,
+]:
     started = time.monotonic()
     check()
     print(f"{check.__name__}: {time.monotonic() - started:.1f} s", flush=True)
