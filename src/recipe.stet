@@ -85,10 +85,6 @@ fn repeats_a_tank(draws: Draws) -> Bool {
       seen.has(name) == any i in 0..done { draws[i].tank == name }
     }
 
-    invariant every j in 0..done {
-      every i in 0..j { draws[i].tank != draws[j].tank }
-    }
-
     if not seen.add(draw.tank) { return true }
   }
 

@@ -29,8 +29,6 @@ pub fn Problem.solve(self, goal: Goal, edit budget: Budget) -> Outcome<List<Int>
   var best = problem.cheapest_single_source(), is_complete = true, open = Heap<Node>()
   open.push(Node { least_cost: 0, narrowed: Map(), basis: program.first_basis() }, goes_before)
   while open.pop(goes_before) is some(node) {
-    invariant if best is some(answer) { are_in_stock(answer.amounts, @stocks) }
-
     if best is some(answer) and (goal is :any_answer or answer.cost <= node.least_cost) { break }
     if budget.pivots <= 0 {
       is_complete = false

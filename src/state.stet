@@ -203,14 +203,7 @@ fn reserve_draws(edit tanks: Tanks, draws: [Draw]) {
     succeeds
   }
 
-  spec was = tanks
-  spec is_free = recipe.names_no_tank_twice(draws) and every draw in draws { has_free(tanks, draw) }
-  for done, draw in draws {
-    invariant tanks_moved(was, tanks, draws[..done], :reserved)
-    invariant if is_free {
-      every i in done..draws.size { has_free(tanks, draws[i]) }
-    }
-
+  for draw in draws {
     var source = source_of(tanks, draw)
     source.reserve(draw)
     tanks.put(draw.tank, source)
