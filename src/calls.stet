@@ -3,7 +3,7 @@
 import server/saved_state
 import ./blend_call { Call }
 import ./callbacks
-import ./offer { Accepted, Offer }
+import ./offer { Accepted, Answer, Offer }
 import ./oil { Name }
 import ./planner { Plan, Planner }
 import ./recipe { Recipe }
@@ -47,6 +47,7 @@ pub fn Calls.open(edit self, request: rpc.Request) {
 
 // Always plans for the order as it was sent, since an agreement covers only its own offer.
 fn Calls.plan(edit self, call: Call) {
+  claim identical(@unanswered, old @unanswered)
   claim before Calls.complete(_, told, reservation) { is_saved(told, reservation) }
 
   earlier = database.state().earlier_reservation(call.order, call.wanted) catch reason {
@@ -61,13 +62,26 @@ fn Calls.plan(edit self, call: Call) {
 // Withdraws the offers that are out of date, and makes those that have been planned.
 pub fn Calls.catch_up(edit self) {
   plans = Planner.take_news()
-  state = database.state()
-  for id in @unanswered.keys() {
+  @update_offers(database.state(), plans)
+}
+
+fn Calls.update_offers(edit self, state: State, plans: [Plan]) {
+  // **No offer stays open** if this state can't supply it, or has a reservation for its order.
+  claim every _, callback in @unanswered { is_current(state, callback.call, callback.offer) }
+
+  ids = @unanswered.keys()
+  for done, id in ids {
+    invariant every open, callback in @unanswered {
+      ids[done..].has(open) or is_current(state, callback.call, callback.offer)
+    }
+
     if is_current(state, @unanswered[id].call, @unanswered[id].offer) { continue }
     if @unanswered.swap_remove(id) is some(callback) { @withdraw(id, callback.call) }
   }
 
   for Plan { call, offer } in plans {
+    invariant every _, callback in @unanswered { is_current(state, callback.call, callback.offer) }
+
     @being_planned -= 1
     match offer {
       some(planned) if is_current(state, call, planned) => {
@@ -81,6 +95,13 @@ pub fn Calls.catch_up(edit self) {
 
 // An offer that still fits is left alone, since taking other oil can't make a better one possible.
 fn is_current(state: State, call: Call, offer: Offer) -> Bool {
+  // Whatever the caller accepts can then be reserved.
+  claim if result {
+    state.reservations.row(call.order) is none and every answer: Answer {
+      if offer.accepted_by(answer) is some(accepted) { state.can_supply(accepted.recipe) }
+    }
+  }
+
   not state.reservations.has(call.order) and offer.recipes().all(recipe => state.can_supply(recipe))
 }
 

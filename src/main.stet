@@ -12,7 +12,7 @@ import ./methods
 import ./state { database }
 import ./talk
 
-// **Only an answer** to a callback reserves oil, so the claims on `hear_answer` cover every way.
+// **Only an answer** to a callback reserves oil, and `hear_answer` proves what it reserves.
 claim never uses state.State.reserve except [calls.save_reservation]
 claim never uses calls.save_reservation except [calls.Calls.hear_answer]
 

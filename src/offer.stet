@@ -62,6 +62,11 @@ fn alternatives_to(stock: Stock, wanted: Target) -> List<Recipe> {
 }
 
 pub fn Offer.recipes(self) -> List<Recipe> {
+  // Claims about these recipes cover every one that could be accepted.
+  claim every answer: Answer {
+    if @accepted_by(answer) is some(accepted) { result.has(accepted.recipe) }
+  }
+
   match @terms {
     :as_ordered(recipe) => [recipe]
     :relaxed(_, alternatives) => alternatives

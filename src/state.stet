@@ -139,7 +139,13 @@ pub fn State.remove_tank(edit self, name: Name) {
 }
 
 pub fn State.stock(self) -> Stock {
+  // **The stock** is the free oil, and all of it, or an order could be relaxed for nothing.
   claim every free in result { has_free(@tanks, free) }
+  claim every (name, source) in @tanks.entries() {
+    source.reserved == source.liters or any free in result {
+      free.tank == name and free.liters == source.liters - source.reserved
+    }
+  }
 
   @tanks.all().to_list().filter_map(((name, each)) => {
     Draw { tank: name, liters: try target.Volume.of(each.free()), oil: each.oil }
