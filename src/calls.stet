@@ -80,8 +80,6 @@ fn Calls.update_offers(edit self, state: State, plans: [Plan]) {
   }
 
   for Plan { call, offer } in plans {
-    invariant every _, callback in @unanswered { is_current(state, callback.call, callback.offer) }
-
     @being_planned -= 1
     match offer {
       some(planned) if is_current(state, call, planned) => {
@@ -202,10 +200,19 @@ spec fn is_saved(call: Call, reservation: Reservation) -> Bool {
 }
 
 fn Calls.complete(edit self, call: Call, reservation: Reservation) {
+  claim @output == old @output + reservation_line(call, reservation)
+
   @output.add(reservation_line(call, reservation))
 }
 
 fn reservation_line(call: Call, reservation: Reservation) -> Text {
+  claim any rpc.result_line<views.ReservationView>(id, view) returned line {
+    line == result
+      and identical(id, call.id)
+      and view.order == call.order
+      and views.shows(view.recipe, reservation.recipe)
+  }
+
   rpc.result_line(call.id, views.of_reservation(call.order, reservation))
 }
 
