@@ -26,11 +26,13 @@
 - The alternatives are the largest smaller volume, and then one for each range that's enough to
   loosen by itself. If none is, several are loosened together, keeping closest to acidity, then
   fruitiness, harvest and cost. If there's too little oil in all, those use all that's free.
+- An answer's id has to be its callback's, as a number. One that's in quotes is ignored.
 - Answering a callback with an error declines it. Declining, or an unclear answer, ends the call.
 - A tank's price may change while its oil is reserved. A reservation keeps the price that it was
   accepted at.
 - Once an order is released or poured, its name is forgotten, and sending it again is a new order.
 - Closing a connection drops its open calls, and keeps its reservations. The server closes one after
-  an hour of silence, or after a line that isn't a single request or response with an id.
+  an hour of silence, or after a line that isn't a single request or response with an id, or that
+  repeats a field.
 - An unknown field in the params of a method that takes any is an error, so that a misspelled limit
   isn't ignored.

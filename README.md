@@ -73,17 +73,54 @@ with two such properties it often does. The `reason` is then `search_limit` and 
 range of even 0.01 is far easier.
 
 ## What's proved
-- Every recipe is in whole liters that add up to its target's volume, and their exact averages are
-  inside all of its ranges. The search isn't proved: each of its answers is checked, and the check
-  is proved to pass exactly the right ones.
-- A tank never has more reserved than it holds, and while any is reserved, setting the tank can't
-  change its acidity, fruitiness or harvest.
-- An answer yields a recipe for anything but the order's own target only if it chose that
-  alternative, and declining yields none. Reading answers and matching them to offers is only tested.
+**Recipes** (src/recipe.stet, src/offer.stet, src/views.stet)
+- Every recipe is in whole liters that add up to its target's volume, names no tank twice, and has
+  exact averages inside all of its ranges. The search isn't proved to meet these: each of its
+  answers is checked, and the check is proved to pass exactly the right ones.
+- A planned recipe takes only the free oil that it was planned from. An alternative differs from
+  the order, but never by more liters or a narrower range.
+- A callback, or a `blend` call's result, has its recipes' own targets, draws and total costs, and
+  their rounded averages are still inside the ranges. A `confirm` is for the order as it was sent.
 
-Two rules are checked on every change, and nothing is saved if one is broken: a tank's reserved
-liters are the sum of what its reservations take, and reserved oil stays the same oil.
+**Tanks** (src/state.stet, src/validity.stet)
+- Accepted recipes, all together, never take more than a tank holds. A tank's `reserved` is exactly
+  the sum of their draws, and it keeps the acidity, fruitiness and harvest that they were planned
+  with. A reservation is never edited or replaced. All of this is proved of every change to the
+  saved data, starting from an empty cellar.
+- Reserving, releasing and pouring move exactly that recipe's liters, and change no oil and no other
+  order. Reserving isn't refused if the oil is free, the order has no reservation and there's room.
 
-The rest is only tested: that small problems get the very cheapest recipe, that alternatives relax
-no more than they must, that `impossible` is true, the JSON that's sent, recalculation, races
-between clients, and that a confirmed reservation survives a crash.
+**Agreement** (src/callbacks.stet, src/calls.stet, src/methods.stet, src/main.stet)
+- Only a `choice` by itself is read as a choice, and only a plain yes as a yes.
+- A callback's id isn't reused on its connection, and its offer doesn't change. An answer closes
+  just the callback with its id, and does nothing if that isn't open.
+- An answer reserves only the recipe that it agreed to, for that callback's order: a `confirm`'s on
+  a yes, or the alternative at the chosen position. Once saved, that's the call's result.
+- A `blend` call is only told of a reservation that the store has saved, for that order and target.
+  The other methods report a change as done only once it's saved.
+- Reserving runs only for an answer, and releasing or pouring only for a request that names that
+  method and order.
+- Once a connection has compared its offers with the tanks, none that's out of date is still open.
+
+The proofs are about calls that finish, and don't rule out a panic. They take the word of Stet's
+store that it keeps rows, and runs each change alone and saves it whole. They begin at a parsed
+message and end at the value that's put in a message's `params` or `result`.
+
+## What's checked at run time
+Besides each of the search's answers, three of the proved rules are checked on every change, and
+nothing is saved if one is broken: the reserved totals move with the reservations, reserved oil
+stays the same oil, and no reservation is replaced. Totals that are already on disk aren't added up
+again when the server starts.
+
+## What's only tested
+- That a recipe is found when there is one, that small problems get the very cheapest, that
+  alternatives relax no more than they must, and that `impossible` is true.
+- Reading and writing the JSON-RPC envelope, the spelling of field names, the averages' values, the
+  replies to `tanks`, `reservation` and `reservations`, and that `set_tank` and `remove_tank` act
+  on the params that they're sent.
+- That one connection can't answer another's callback, that a change wakes the other connections,
+  and that a withdrawn offer is announced and followed by a new one or a response.
+- Races between clients, and that a confirmed reservation, release or pour survives a crash. One
+  test compares the whole server with a plain ledger, over generated orders, late answers and power
+  cuts.
+- The largest sizes, in the built server (test/load.py).
