@@ -1,5 +1,6 @@
 import random
-import ./samples { mix, random_stock, summary }
+import ./oil { Oil }
+import ./samples { in_three_tanks_each, mix, random_stock, summary }
 import ./target { Range }
 
 const low_acidity = Target { liters: 100, acidity: Range { max: 0.40 } }
@@ -48,4 +49,28 @@ test "a search that runs out of work says so, and still offers something close" 
   offer = offer_from(random_stock(edit rng, 30, 100_000), wanted)
   expect offer.terms is :relaxed(:search_limit, _)
   expect offer.recipes().any(recipe => recipe.target.liters == wanted.liters)
+}
+
+// ## Tanks that are alike
+
+test "oil that fills several tanks is still blended at the lowest cost" {
+  oils: List<Oil> = [
+    Oil { acidity: 0.30, fruitiness: 6, harvest: 2026, cost: 11 },
+    Oil { acidity: 0.50, fruitiness: 5, harvest: 2026, cost: 5 },
+    Oil { acidity: 0.80, fruitiness: 7, harvest: 2026, cost: 6 },
+  ]
+  wanted = Target { liters: 1_000, acidity: Range { max: 0.60 }, fruitiness: Range { min: 6 } }
+  offer = offer_from(in_three_tanks_each(oils, 1_000), wanted)
+  expect offer.accepted_by(:accept)?.recipe.total_cost() == 6_292  // for 144, 428 and 428 liters
+}
+
+test "oil that fills several tanks doesn't get an order relaxed" {
+  oils: List<Oil> = [
+    Oil { acidity: 0.20, fruitiness: 4, harvest: 2026, cost: 7 },
+    Oil { acidity: 0.70, fruitiness: 5, harvest: 2026, cost: 6 },
+    Oil { acidity: 0.40, fruitiness: 2, harvest: 2026, cost: 5 },
+  ]
+  wanted = Target { liters: 500, acidity: Range { max: 0.50 }, fruitiness: Range { min: 4.50 } }
+  offer = offer_from(in_three_tanks_each(oils, 1_000), wanted)
+  expect offer.accepted_by(:accept)?.recipe.total_cost() == 3_168  // for 188, 292 and 20 liters
 }

@@ -14,6 +14,11 @@ pub fn mix(mild_liters: Volume, sharp_liters: Volume) -> Draws {
   ]
 }
 
+// Each of these oils fills three tanks.
+pub fn in_three_tanks_each(oils: [Oil], liters: Volume) -> Draws {
+  List.filled_by(3 * oils.size, i => Draw { tank: "t{i}", liters, oil: oils[i / 3] })
+}
+
 pub fn summary(recipe: Recipe) -> Text {
   recipe.draws.map(draw => "{draw.liters} {draw.tank}").join(", ")
 }
