@@ -1,5 +1,6 @@
 import random
-import ./oil { Oil }
+import ./oil { Hundredths, Oil }
+import ./recipe { Draw }
 import ./samples { in_three_tanks_each, mix, random_stock, summary }
 import ./target { Range }
 
@@ -73,4 +74,26 @@ test "oil that fills several tanks doesn't get an order relaxed" {
   wanted = Target { liters: 500, acidity: Range { max: 0.50 }, fruitiness: Range { min: 4.50 } }
   offer = offer_from(in_three_tanks_each(oils, 1_000), wanted)
   expect offer.accepted_by(:accept)?.recipe.total_cost() == 3_168  // for 188, 292 and 20 liters
+}
+
+// Everything in an offer but which tanks it draws on.
+fn quote(offer: Offer) -> (Shortfall?, List<(Target, Hundredths)>) {
+  reason: Shortfall? = if offer.terms is :relaxed(shortfall, _) { shortfall } else { none }
+  (reason, offer.recipes().map(recipe => (recipe.target, recipe.total_cost())))
+}
+
+test "sharing each oil among several tanks changes no offer's targets or costs" (seed: u64) {
+  var rng = random.new(seed)
+  lots = random_stock(edit rng, 3, 300).map(lot => Draw { ..lot, liters: 4 * lot.liters })
+  shared_out = List.filled_by(12, i => {
+    Draw { tank: "t{i}", liters: lots[i % 3].liters / 4, oil: lots[i % 3].oil }
+  })
+
+  wanted = Target {
+    liters: 1 + rng.below(1_000),
+    acidity: Range { max: Hundredths.units(30 + rng.below(50)) },
+    fruitiness: Range { min: Hundredths.units(250 + rng.below(400)) },
+  }
+
+  expect quote(offer_from(shared_out, wanted)) == quote(offer_from(lots, wanted))
 }
