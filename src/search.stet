@@ -26,6 +26,7 @@ pub fn Problem.solve(self, goal: Goal, edit budget: Budget) -> Outcome<List<Int>
 
   problem = @reduced() else return :impossible
   program = problem.without_rounding()
+  twins = problem.twins()
   var best = problem.cheapest_single_source(), is_complete = true, open = Heap<Node>()
   open.push(Node { least_cost: 0, narrowed: Map(), basis: program.first_basis() }, goes_before)
   while open.pop(goes_before) is some(node) {
@@ -35,7 +36,7 @@ pub fn Problem.solve(self, goal: Goal, edit budget: Budget) -> Outcome<List<Int>
       break
     }
 
-    bounds = problem.bounds_at(node)
+    bounds = problem.bounds_at(node, twins)
     var pivots = 0
     outcome = program.solve(bounds, node.basis, edit pivots)
     budget.pivots -= pivots
@@ -151,9 +152,30 @@ data Node { least_cost: Int, depth: Int = 0, narrowed: Map<Size, Interval>, basi
 // Going deeper among ties reaches an answer, where going wider could list equal costs forever.
 fn goes_before(a: Node, b: Node) -> Bool { (a.least_cost, -a.depth) < (b.least_cost, -b.depth) }
 
-fn Problem.bounds_at(self, node: Node) -> List<Interval> {
+// The groups of sources that no limit can tell apart, each in order of cost.
+fn Problem.twins(self) -> List<List<Size>> {
+  sources: List<Size> = List.filled_by(@stocks.size, source => source)
+  sources
+    .sorted_by(source => @costs[source])
+    .group_by(source => @limits.map(limit => limit.weights[source]))
+    .filter_map((_, group) => if group.size > 1 { group } else { none })
+}
+
+// Twins are used up in order, which loses no cheaper answer. Otherwise, narrowing one would only
+// move its fraction to the next, and the search would try every way to share an amount among them.
+fn Problem.bounds_at(self, node: Node, twins: [List<Size>]) -> List<Interval> {
   var bounds = @stocks.map(stock => interval(0, stock))
   for source, narrowed in node.narrowed { bounds[source] = narrowed }
+  for group in twins {
+    if group.find_last_where(source => bounds[source].low > 0.0) is some(begun) {
+      for source in group[..begun] { bounds[source] = interval(@stocks[source], @stocks[source]) }
+    }
+
+    if group.find_where(source => bounds[source].high < F64(@stocks[source])) is some(unfinished) {
+      for source in group[unfinished + 1..] { bounds[source] = interval(0, 0) }
+    }
+  }
+
   bounds
 }
 
