@@ -76,6 +76,28 @@ test "oil that fills several tanks doesn't get an order relaxed" {
   expect offer.accepted_by(:accept)?.recipe.total_cost() == 3_168  // for 188, 292 and 20 liters
 }
 
+test "tanks that differ only a little are still blended at the lowest cost" {
+  oils: List<Oil> = [
+    Oil { acidity: 0.70, fruitiness: 2, harvest: 2026, cost: 6 },
+    Oil { acidity: 0.80, fruitiness: 6, harvest: 2026, cost: 4 },
+    Oil { acidity: 0.20, fruitiness: 5, harvest: 2026, cost: 9 },
+  ]
+  wanted = Target { liters: 1_000, acidity: Range { max: 0.60 }, fruitiness: Range { min: 4 } }
+  offer = offer_from(in_three_tanks_each(oils, 1_000, step: 0.10), wanted)
+  expect offer.accepted_by(:accept)?.recipe.total_cost() == 5_669  // for 2, 665 and 333 liters
+}
+
+test "tanks that differ only a little don't get an order relaxed" {
+  oils: List<Oil> = [
+    Oil { acidity: 0.80, fruitiness: 6, harvest: 2026, cost: 7 },
+    Oil { acidity: 0.20, fruitiness: 2, harvest: 2026, cost: 11 },
+    Oil { acidity: 0.70, fruitiness: 7, harvest: 2026, cost: 10 },
+  ]
+  wanted = Target { liters: 1_000, acidity: Range { max: 0.60 }, fruitiness: Range { min: 3.50 } }
+  offer = offer_from(in_three_tanks_each(oils, 1_000, step: 0.10), wanted)
+  expect offer.accepted_by(:accept)?.recipe.total_cost() == 8_336  // for 666 and 334 liters
+}
+
 // Everything in an offer but which tanks it draws on.
 fn quote(offer: Offer) -> (Shortfall?, List<(Target, Hundredths)>) {
   reason: Shortfall? = if offer.terms is :relaxed(shortfall, _) { shortfall } else { none }

@@ -14,9 +14,12 @@ pub fn mix(mild_liters: Volume, sharp_liters: Volume) -> Draws {
   ]
 }
 
-// Each of these oils fills three tanks.
-pub fn in_three_tanks_each(oils: [Oil], liters: Volume) -> Draws {
-  List.filled_by(3 * oils.size, i => Draw { tank: "t{i}", liters, oil: oils[i / 3] })
+// Each of these oils fills three tanks, and is `step` fruitier in each than in the one before.
+pub fn in_three_tanks_each(oils: [Oil], liters: Volume, step: Hundredths = 0) -> Draws {
+  List.filled_by(3 * oils.size, i => {
+    lot = oils[i / 3]
+    Draw { tank: "t{i}", liters, oil: Oil { ..lot, fruitiness: lot.fruitiness + step * (i % 3) } }
+  })
 }
 
 pub fn summary(recipe: Recipe) -> Text {
