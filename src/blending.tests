@@ -1,5 +1,5 @@
 import random
-import ./oil { Hundredths }
+import ./oil { Hundredths, Oil }
 import ./samples { mix, random_stock, summary }
 import ./target { Range }
 
@@ -58,4 +58,38 @@ test "finds a recipe in a full cellar whenever one was planted there, and one no
   expect recipe.draws.all(draw => {
     stock.any(free => free.tank == draw.tank and free.liters >= draw.liters)
   })
+}
+
+// A few lots of oil, each with one price, in tanks whose levels are measured a little differently.
+fn similar_stock(edit rng: random.Rng, lots: Size, tanks: Size, spread: Size) -> Draws {
+  bought = random_stock(edit rng, lots, 1)
+  List.filled_by(tanks, i => {
+    lot = bought[i % lots].oil
+    Draw {
+      tank: "t{i}",
+      liters: 2_000 + rng.below(10_000),
+      oil: Oil {
+        ..lot,
+        acidity: lot.acidity + Hundredths.units(rng.below(2)),
+        fruitiness: lot.fruitiness + Hundredths.units(rng.below(spread + 1)),
+      },
+    }
+  })
+}
+
+// The seeds are fixed, since a search with a budget can't promise this of every cellar.
+test "finds a recipe that was planted among similar tanks, and one at most 1% dearer" {
+  var rng = random.new(u64(each(0..8)))
+  (lots, tanks) = each((3, 12), (8, 40), (10, oil.max_tanks))
+  stock = similar_stock(edit rng, lots, tanks, each(2, 10))
+  planted = stock[..3].map(free => Draw { ..free, liters: 100 + rng.below(1_900) })
+  target = Target {
+    liters: planted.sum(draw => draw.liters),
+    acidity: Range { max: range_around(planted, :acidity, 0).max },
+    fruitiness: range_around(planted, :fruitiness, each(0, 100)),
+    harvest: Range { min: range_around(planted, :harvest, 0).min },
+  }
+
+  :found(recipe) = cheapest(stock, target) else panic("no recipe was found")
+  expect 100 * recipe.total(:cost) <= 101 * planted.sum(draw => draw.liters * draw.oil.cost.units)
 }
