@@ -17,11 +17,12 @@ pub spec fn fits(recipe: Recipe, stock: [Draw]) -> Bool {
 }
 
 const pivots_per_recipe = 50_000
+const moves_per_recipe = 3_000_000
 
 pub fn cheapest(stock: Stock, target: Target) -> Outcome<Recipe> {
   claim if result is :found(recipe) { recipe.target == target and fits(recipe, stock) }
 
-  var budget = Budget { pivots: pivots_per_recipe }
+  var budget = Budget { pivots: pivots_per_recipe, moves: moves_per_recipe }
   find(stock, target, :cheapest, edit budget)
 }
 

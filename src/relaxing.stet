@@ -7,6 +7,7 @@ import ./target { Range, Target, Volume }
 
 // A probe only asks whether a target has any recipe. There are many, so each gets less work.
 const pivots_per_probe = 4_000
+const moves_per_probe = 300_000
 const pivots_for_volume = 100_000
 const pivots_to_set_up = 10  // the work in a probe that needs no pivots
 
@@ -119,7 +120,7 @@ fn fitted(recipe: Recipe, wanted: Target) -> Recipe {
 
 // Adds its work to `pivots`.
 fn probe(stock: Stock, target: Target, edit pivots: Int) -> Outcome<Recipe> {
-  var budget = Budget { pivots: pivots_per_probe }
+  var budget = Budget { pivots: pivots_per_probe, moves: moves_per_probe }
   outcome = blending.find(stock, target, :any_answer, edit budget)
   pivots += pivots_to_set_up + pivots_per_probe - budget.pivots
   outcome

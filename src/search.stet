@@ -1,5 +1,6 @@
-// Finds cheap whole amounts by branch and bound. Floats guide the search, but an answer is only
-// taken after an exact test.
+// Finds cheap whole amounts by branch and bound, and then by nudging if that can't finish. Floats
+// guide the search, but an answer is only taken after an exact test.
+import ./nudging
 import ./simplex { Basis, Interval, Program, Vertex }
 
 // A float's bound on a cost may be this far above the true one.
@@ -14,8 +15,9 @@ pub data Problem { total: Int, stocks: List<Int>, costs: List<Int>, limits: List
 
 pub type Goal = any_answer | cheapest
 
-// Work is counted in pivots and not in time, so that the same problem gets the same answer.
-pub data Budget { pivots: Int }
+// Work is counted and not timed, so that the same problem gets the same answer. The tree spends
+// pivots, and if it can't finish, nudging spends moves.
+pub data Budget { pivots: Int, moves: Int = 0 }
 
 // With `gave_up`, the budget ran out first, and there may be an answer.
 pub type Outcome<T> = found(T) | impossible | gave_up
@@ -28,6 +30,7 @@ pub fn Problem.solve(self, goal: Goal, edit budget: Budget) -> Outcome<List<Int>
   program = problem.without_rounding()
   twins = problem.twins()
   var best = problem.cheapest_single_source(), is_complete = true, open = Heap<Node>()
+  var first_rounded: List<Int>? = none
   open.push(Node { least_cost: 0, narrowed: Map(), basis: program.first_basis() }, goes_before)
   while open.pop(goes_before) is some(node) {
     if best is some(answer) and (goal is :any_answer or answer.cost <= node.least_cost) { break }
@@ -44,6 +47,7 @@ pub fn Problem.solve(self, goal: Goal, edit budget: Budget) -> Outcome<List<Int>
     :optimal(vertex) = outcome else continue
 
     amounts = round_to_total(vertex.values, problem.total)
+    if first_rounded is none { first_rounded = amounts }
     if problem.allows(amounts) {
       cost = dot(problem.costs, amounts)
       if best is not some(answer) or cost < answer.cost { best = Answer { amounts, cost } }
@@ -52,11 +56,17 @@ pub fn Problem.solve(self, goal: Goal, edit budget: Budget) -> Outcome<List<Int>
     for child in take branches(node, bounds, vertex) { open.push(child, goes_before) }
   }
 
+  if not is_complete and first_rounded is some(start) {
+    if nudging.find(problem, goal, start, best?.cost, edit budget) is some(amounts) {
+      return :found(amounts)
+    }
+  }
+
   if best is some(answer) { return :found(answer.amounts) }
   if is_complete { :impossible } else { :gave_up }
 }
 
-spec fn are_in_stock(amounts: [Int], stocks: [Int]) -> Bool {
+pub spec fn are_in_stock(amounts: [Int], stocks: [Int]) -> Bool {
   amounts.size == stocks.size and every i in 0..amounts.size { amounts[i] <= max(stocks[i], 0) }
 }
 
@@ -71,7 +81,7 @@ pub fn Problem.may_be_solvable(self) -> Bool {
 
 data Answer { amounts: List<Int>, cost: Int }
 
-fn Problem.allows(self, amounts: [Int]) -> Bool {
+pub fn Problem.allows(self, amounts: [Int]) -> Bool {
   claim if result { are_in_stock(amounts, @stocks) }
 
   amounts.size == @stocks.size
@@ -219,7 +229,7 @@ fn interval(low: Int, high: Int) -> Interval { Interval { low: F64(low), high: F
 
 fn whole(value: F64) -> Int { value.to_int() else panic("a vertex is inside its bounds") }
 
-fn dot(weights: [Int], amounts: [Int]) -> Int {
+pub fn dot(weights: [Int], amounts: [Int]) -> Int {
   var total = 0
   for i, weight in weights { total += weight * amounts[i] }
   total

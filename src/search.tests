@@ -54,6 +54,22 @@ test "agrees with trying every choice" (seed: u64) {
   }
 }
 
+test "nudging never makes an answer wrong, dearer or impossible" (seed: u64) {
+  var rng = random.new(seed)
+  problem = small_problem(edit rng)
+  var budget = Budget { pivots: 1, moves: 10_000 }
+  nudged = problem.solve(:cheapest, edit budget)
+  if nudged is :found(amounts) { expect every_answer(problem).has(amounts) }
+  match cheapest(problem, pivots: 1) {
+    :found(plain) => {
+      expect nudged is :found(amounts)
+        and weigh(problem.costs, amounts) <= weigh(problem.costs, plain)
+    }
+    :impossible => expect nudged is :impossible
+    :gave_up => expect nudged is not :impossible
+  }
+}
+
 test "a limit that the weights' common factor rules out needs no search" {
   odd = Limit { weights: [20, 40, 60], low: 31_000_010, high: 31_000_010 }
   stocks = List.filled(3, 1_000_000)
