@@ -6,13 +6,24 @@
   promises a single harvest.
 - **Who may connect?** SPEC.md names no accounts, so there's no sign-in. Anyone who can reach the
   port can change tanks and release orders.
+- **Should a poured order's name be remembered?** It's forgotten, so a `blend` that's repeated after
+  the pour is offered again, and accepting reserves its oil a second time. So is a repeat that was
+  still waiting to be planned during the pour. Remembering would stop names from being reused.
+- **Should new oil reopen an order?** A `relax` offer stays open after a delivery or a release lets
+  the order be met as sent. If the oil arrives while the order is being planned, the call can still
+  get that offer, or error 9. Planning again would withdraw offers that are still good.
+- **Should a price change have its own method?** `set_tank` restates the liters too, so if an order
+  is poured between reading a tank and setting its price, the poured liters are counted again.
+- **Do orders need exact values?** If they do, the search needs more work, since it can miss those
+  recipes (README.md, "How cheap a recipe is").
 
 ## Rules that must always hold
 1. My recipe is in whole liters, and they add up to exactly what I ordered.
 2. The blend of those whole liters is inside every range that I gave, with no tolerance.
 3. Accepted recipes never take more than a tank holds.
 4. I never get a smaller volume or a looser range unless I agreed to that very offer.
-5. Oil is reserved only when I accept a recipe, and only once for each order.
+5. Oil is reserved only when I accept a recipe, and only once for each order, until that's released
+   or poured.
 6. Once I'm told that oil is reserved, it stays mine and stays the same oil, even after a crash.
 
 ## Other rules
@@ -23,9 +34,9 @@
   withdrawn when more or cheaper oil arrives. To get a new offer then, decline and order again.
 - A recalculation starts from the order as it was sent. Agreeing to an offer that was withdrawn
   agrees to nothing, and an answer to a callback that isn't open is ignored.
-- The alternatives are the largest smaller volume, and then one for each range that's enough to
-  loosen by itself. If none is, several are loosened together, keeping closest to acidity, then
-  fruitiness, harvest and cost. If there's too little oil in all, those use all that's free.
+- The alternatives are the largest smaller volume that's found, and then one for each range that's
+  enough to loosen by itself. If none is, several are loosened together, keeping closest to acidity,
+  then fruitiness, harvest and cost. If there's too little oil in all, those use all that's free.
 - An answer's id has to be its callback's, as a number. One that's in quotes is ignored.
 - Answering a callback with an error declines it. Declining, or an unclear answer, ends the call.
 - A tank's price may change while its oil is reserved. A reservation keeps the price that it was

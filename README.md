@@ -66,11 +66,15 @@ A tank or an order has at most 10,000,000 liters, and a line at most 4,096 bytes
 letters, digits, dots, dashes or underscores.
 
 ## How cheap a recipe is
-The search is branch and bound, with a fixed amount of work for each order, and returns the
-cheapest recipe that it found. With 200 tanks, an ordinary order takes about 50 ms, and the hardest
-take about a second. It can miss a recipe that has to hit exact values (`min` equal to `max`), and
-with two such properties it often does. The `reason` is then `search_limit` and not `impossible`. A
-range of even 0.01 is far easier.
+The search is branch and bound, and if that can't finish, it moves one liter at a time from a
+rounded mix. It has a fixed amount of work for each order, and returns the cheapest recipe that it
+found, without saying whether a cheaper one may exist. With 200 tanks, an ordinary order takes about
+50 ms, and the hardest take about a second.
+
+It can miss a recipe. The `reason` is then `search_limit` and not `impossible`. That's rare with
+ordinary ranges, but not for exact values (`min` equal to `max`) when many tanks are nearly alike. A
+range of even 0.01 is far easier. With such tanks, an alternative is also now and then a little
+smaller or looser than it has to be.
 
 ## What's proved
 **Recipes** (src/recipe.stet, src/offer.stet, src/views.stet)
@@ -113,8 +117,10 @@ stays the same oil, and no reservation is replaced. Totals that are already on d
 again when the server starts.
 
 ## What's only tested
-- That a recipe is found when there is one, that small problems get the very cheapest, that
-  alternatives relax no more than they must, and that `impossible` is true.
+- That small problems get the very cheapest recipe, and alternatives that relax no more than they
+  must, however their oil is shared among tanks, and that `impossible` is true.
+- That a recipe planted in a large cellar is found, or a cheaper one. Among tanks that are nearly
+  alike, the test allows one that's 1% dearer.
 - Reading and writing the JSON-RPC envelope, the spelling of field names, the averages' values, the
   replies to `tanks`, `reservation` and `reservations`, and that `set_tank` and `remove_tank` act
   on the params that they're sent.
