@@ -1,21 +1,11 @@
 # Notes
 
 ## Open questions
-- **Is harvest really an average?** SPEC.md treats properties as averages by volume, so harvest is
-  an average year. Half 2025 and half 2027 meets "2026 exactly", which isn't enough for a label that
-  promises a single harvest.
-- **Who may connect?** SPEC.md names no accounts, so there's no sign-in. Anyone who can reach the
-  port can change tanks and release orders.
 - **Should a poured order's name be remembered?** It's forgotten, so a `blend` that's repeated after
   the pour is offered again, and accepting reserves its oil a second time. So is a repeat that was
   still waiting to be planned during the pour. Remembering would stop names from being reused.
-- **Should new oil reopen an order?** A `relax` offer stays open after a delivery or a release lets
-  the order be met as sent. If the oil arrives while the order is being planned, the call can still
-  get that offer, or error 9. Planning again would withdraw offers that are still good.
 - **Should a price change have its own method?** `set_tank` restates the liters too, so if an order
   is poured between reading a tank and setting its price, the poured liters are counted again.
-- **Do orders need exact values?** If they do, the search needs more work, since it can miss those
-  recipes (README.md, "How cheap a recipe is").
 
 ## Rules that must always hold
 1. My recipe is in whole liters, and they add up to exactly what I ordered.
@@ -32,6 +22,8 @@
 - An offer is withdrawn when any of its recipes no longer fits the free oil, when a tank that it
   draws on changes its oil or price, or when its order is reserved by another call. It isn't
   withdrawn when more or cheaper oil arrives. To get a new offer then, decline and order again.
+- A call may be answered from the oil that was free when it was planned. So it can get a `relax`, or
+  error 9, though enough oil arrived meanwhile.
 - A recalculation starts from the order as it was sent. Agreeing to an offer that was withdrawn
   agrees to nothing, and an answer to a callback that isn't open is ignored.
 - The alternatives are the largest smaller volume that's found, and then one for each range that's

@@ -7,8 +7,8 @@ reserves its oil, and the calls that needed that oil are recalculated.
     stet build
     tmp/main --listen 127.0.0.1:7400 --data data
 
-Tanks and reservations are saved in the `--data` folder. There's no sign-in, so listen only where
-every caller is trusted.
+Tanks and reservations are saved in the `--data` folder. There's no sign-in, since the server is for
+a trusted network.
 
 ## A session
 The protocol is JSON-RPC 2.0 over TCP, with one message on each line, and both ends make calls.
@@ -39,6 +39,7 @@ acidity, so the caller is offered 120 liters or 0.4%, and takes the first.
 An `oil` has `acidity` (0 to 100 percent), `fruitiness` (0 to 10), `harvest` (a year from 1900 to
 2200) and `cost` (for a liter, up to 10,000), each with at most two decimal places. A `target` has
 `liters`, and for any of those four, a `min`, a `max` or both, which limit the blend's average.
+Harvest is an average too, so half 2025 and half 2027 counts as 2026.
 
 A connection can have many `blend` calls open. The server calls back for each, with that call's id
 in `call`:
