@@ -1,7 +1,7 @@
 // These tests run the real main on a simulated network, disk and clock.
 import tasks
 import server/scenarios {
-  checkpoint, close, power_loss, send_sigterm, set_disk_fault, start, wait, write_bytes,
+  checkpoint, close, kill, power_loss, send_sigterm, set_disk_fault, start, wait, write_bytes,
 }
 import ./client { answer, answer_line, blend, call, field, only, request, send, tank }
 
@@ -330,6 +330,107 @@ test "when three clients race for two orders' oil, two get it" {
       == ["", "400.00", "580.00"]
     expect responses.count(line => field(line, "error.code") == "10") == 1
     expect reserved() == "60 and 100"
+  })
+}
+
+// ## Poured orders
+
+const a17 = `{"order":"A-17"}`
+
+fn with_mild(scenario: fn()) {
+  with_server(() => {
+    oil = `{"acidity":0.2,"fruitiness":3,"harvest":2026,"cost":8}`
+    expect call("cellar", "set_tank", `{"tank":"mild","liters":1000,"oil":` + oil + "}") == "true"
+    scenario()
+  })
+}
+
+fn expect_mild(liters: Int, taken: Int, cost: Str = "8.00") {
+  expect call("audit", "tanks")
+    == `[{"tank":"mild",`
+      + "\"liters\":{liters},\"reserved\":{taken},"
+      + `"oil":{"acidity":0.20,"fruitiness":3.00,"harvest":2026.00,"cost":`
+      + "{cost}}}]"
+}
+
+// The params of an order that gives only its liters.
+fn any_oil(order: Str, liters: Int) -> Text {
+  `{"order":"` + order + `","target":{"liters":` + "{liters}}}"
+}
+
+fn offer_for(connection: Str, order: Str, liters: Int) -> Text {
+  only(send(connection, request(1, "blend", any_oil(order, liters))))
+}
+
+fn reserve_a17(liters: Int) {
+  response = only(answer("sales", offer_for("sales", "A-17", liters), yes))
+  expect field(response, "result.order") == `"A-17"`
+}
+
+fn pour_a17(liters: Int) {
+  reserve_a17(liters)
+  expect call("cellar", "pour", a17) == "true"
+}
+
+test "a poured order can't be ordered again, and every method says that it was poured" {
+  with_mild(() => {
+    pour_a17(400)
+    for liters in [400, 50] {
+      expect call("sales", "blend", any_oil("A-17", liters)) == "error 12"
+    }
+
+    for method in ["pour", "release", "reservation"] {
+      expect call("sales", method, a17) == "error 12"
+    }
+
+    expect call("audit", "reservations") == "[]"
+    expect_mild(600, 0)
+    expect call("cellar", "pour", `{"order":"A-18"}`) == "error 5"
+  })
+}
+
+test "a pour is remembered after a crash, and reported even if there's no free oil" {
+  is_power_cut = each(false, true)
+  with_mild(() => {
+    pour_a17(1000)
+    if is_power_cut { power_loss() } else { kill() }
+    start([])
+    expect call("after", "blend", any_oil("A-17", 1000)) == "error 12"
+    expect call("after", "blend", any_oil("A-18", 1000)) == "error 9"
+  })
+}
+
+test "a released or declined order's name is free at once" {
+  with_mild(() => {
+    reserve_a17(400)
+    expect call("cellar", "release", a17) == "true"
+    expect call("sales", "reservation", a17) == "error 5"
+    declined = only(answer("sales", offer_for("sales", "A-17", 200), `{"accept":false}`))
+    expect field(declined, "error.code") == "10"
+
+    callback = offer_for("sales", "A-17", 300)
+    expect field(callback, "params.recipe.total_cost") == "2400.00"
+    _ = answer("sales", callback, yes)
+    expect_mild(1000, 300)
+  })
+}
+
+test "a repeat that's sent in one write with the acceptance and the pour isn't offered" {
+  liters = each(400, 1000)
+  with_mild(() => {
+    first = offer_for("sales", "A-17", liters)
+    repeat = request(2, "blend", any_oil("A-17", liters))
+    lines = simulate(
+      only: [],
+      () => send("sales", repeat + answer_line(first, yes) + request(3, "pour", a17)),
+    )
+    expect lines.map(line => field(line, "method")) == ["", "", ""]
+
+    [accepted, repeated, poured] = lines.sorted() else panic("each call gets one response")
+    expect field(accepted, "result.order") == `"A-17"` and field(poured, "result") == "true"
+    expect field(repeated, "result") == field(accepted, "result")
+      or field(repeated, "error.code") == "12"
+    expect_mild(1000 - liters, 0)
   })
 }
 
