@@ -458,6 +458,7 @@ data Ledger {
   callbacks: List<List<Text>> = [[], []],
   closed: Set<(Seller, Text)> = Set(),
   recipes: Map<Text, Text> = Map(),
+  poured: Set<Text> = Set(),
 }
 
 fn drawn(recipe: Str, source: Source) -> Int {
@@ -472,10 +473,15 @@ fn Ledger.reserved_in(self, source: Source) -> Int {
   @recipes.values().sum(recipe => drawn(recipe, source))
 }
 
+fn order_of(callback: Str) -> Text { field(callback, "params.order").replace(`"`, "") }
+
 fn Ledger.hear(edit self, seller: Seller, lines: [Text]) {
   for line in lines {
     match field(line, "method") {
-      `"confirm"` | `"relax"` => @callbacks[Int(seller)].push(line)
+      `"confirm"` | `"relax"` => {
+        expect not @poured.has(order_of(line))
+        @callbacks[Int(seller)].push(line)
+      }
       `"withdrawn"` => @closed.add((seller, field(line, "params.callback")))
       else => {}
     }
@@ -496,8 +502,8 @@ fn Ledger.agree(edit self, seller: Seller, callback: Str, choice: Index) {
   } else if recipe == "" {
     expect field(only(lines), "error.code") == "11"
   } else {
-    order = field(callback, "params.order").replace(`"`, "")
-    expect not @recipes.has(order)
+    order = order_of(callback)
+    expect not @recipes.has(order) and not @poured.has(order)
     expect field(lines[0], "id") == field(callback, "params.call")
     expect field(lines[0], "result.recipe") == recipe
     @recipes[order] = recipe
@@ -506,9 +512,15 @@ fn Ledger.agree(edit self, seller: Seller, callback: Str, choice: Index) {
   @hear(seller, lines)
 }
 
+// What's said of an order that has no reservation.
+fn Ledger.refusal(self, order: Order) -> Text {
+  if @poured.has(order.name) { "error 12" } else { "error 5" }
+}
+
 fn Ledger.end(edit self, method: Str, order: Order) -> Text? {
   recipe = @recipes.swap_remove(order.name)
-  expect call("cellar", method, one_order(order)) == if recipe is none { "error 5" } else { "true" }
+  expect call("cellar", method, one_order(order))
+    == if recipe is none { @refusal(order) } else { "true" }
   recipe
 }
 
@@ -525,6 +537,7 @@ fn Ledger.act(edit self, id: Int, action: Action) {
     :release(order) => _ = @end("release", order)
     :pour(order) => if @end("pour", order) is some(recipe) {
       for source in Source.all { @liters[Int(source)] -= drawn(recipe, source) }
+      @poured.add(order.name)
     }
     :fill(source, liters) => {
       params = if source is :mild {
@@ -541,7 +554,7 @@ fn Ledger.act(edit self, id: Int, action: Action) {
       power_loss()
       for connection in ["sales", "export", "cellar"] { close(connection) }
       start([])
-      self = Ledger { liters: @liters, recipes: @recipes }
+      self = Ledger { liters: @liters, recipes: @recipes, poured: @poured }
     }
   }
 }
@@ -555,8 +568,12 @@ fn Ledger.audit(self) {
   }
 
   for order in Order.all {
-    saved = field(call("cellar", "reservation", one_order(order)), "recipe")
-    expect saved == (@recipes.get(order.name) else "")
+    saved = call("cellar", "reservation", one_order(order))
+    if @recipes.get(order.name) is some(recipe) {
+      expect field(saved, "recipe") == recipe
+    } else {
+      expect saved == @refusal(order)
+    }
   }
 }
 
@@ -579,6 +596,18 @@ test "two sellers' orders, late answers and power cuts agree with a plain ledger
   play(rivals + actions)
 }
 
+// A generated list seldom gets as far as a pour by itself.
+test "so do those that follow a pour, with another order reserved" (actions: Actions) {
+  opening: List<Action> = [
+    :order(:sales, :a, 30),
+    :agree(:sales, 0, 0),
+    :order(:export, :b, 30),
+    :agree(:export, 0, 0),
+    :pour(:a),
+  ]
+  play(opening + actions)
+}
+
 test "so does a day with every kind of step" {
   play([
     :order(:sales, :a, 70),
@@ -596,6 +625,10 @@ test "so does a day with every kind of step" {
     :pour(:b),
     :order(:sales, :a, 30),
     :agree(:sales, 0, 0),
+    :order(:sales, :b, 30),
+    :agree(:sales, 0, 0),
+    :lose_power,
+    :pour(:a),
   ])
 }
 
@@ -635,7 +668,7 @@ test "a recipe is reserved whole if its connection is reset during a slow save" 
 }
 
 test "whatever fails, an order is released or poured whole or not at all" {
-  (method, liters_left) = each(("release", "100"), ("pour", "50"))
+  (method, liters_left, refusal) = each(("release", "100", "error 5"), ("pour", "50", "error 12"))
   with_two_tanks(() => {
     _ = buy("sales", blend(1, "a", 100, "0.5"))
     reply = simulate(() => call("cellar", method, `{"order":"a"}`))
@@ -650,6 +683,9 @@ test "whatever fails, an order is released or poured whole or not at all" {
     )
     expect kept == ("[]", "0 and 0", liters_left, liters_left)
       or (kept == (`["a"]`, "50 and 50", "100", "100") and reply != "true")
+
+    said = call("audit", "reservation", `{"order":"a"}`)
+    expect if kept.0 == "[]" { said == refusal } else { field(said, "order") == `"a"` }
   })
 }
 
