@@ -1,9 +1,6 @@
 # Notes
 
 ## Open questions
-- **Should a poured order's name be remembered?** It's forgotten, so a `blend` that's repeated after
-  the pour is offered again, and accepting reserves its oil a second time. So is a repeat that was
-  still waiting to be planned during the pour. Remembering would stop names from being reused.
 - **Should a price change have its own method?** `set_tank` restates the liters too, so if an order
   is poured between reading a tank and setting its price, the poured liters are counted again.
 
@@ -12,16 +9,17 @@
 2. The blend of those whole liters is inside every range that I gave, with no tolerance.
 3. Accepted recipes never take more than a tank holds.
 4. I never get a smaller volume or a looser range unless I agreed to that very offer.
-5. Oil is reserved only when I accept a recipe, and only once for each order, until that's released
-   or poured.
+5. Oil is reserved only when I accept a recipe, and only once for each order. Only a release lets it
+   be reserved again. While a poured order's name is remembered, no oil is reserved or poured for it
+   again, whatever the timing, and even after a crash.
 6. Once I'm told that oil is reserved, it stays mine and stays the same oil, even after a crash.
 
 ## Other rules
 - An offer holds no oil and doesn't expire. The first acceptance to arrive wins, whichever order was
   sent first.
 - An offer is withdrawn when any of its recipes no longer fits the free oil, when a tank that it
-  draws on changes its oil or price, or when its order is reserved by another call. It isn't
-  withdrawn when more or cheaper oil arrives. To get a new offer then, decline and order again.
+  draws on changes its oil or price, or when its order is reserved by another call, or poured. It
+  isn't withdrawn when more or cheaper oil arrives. For a new offer then, decline and order again.
 - A call may be answered from the oil that was free when it was planned. So it can get a `relax`, or
   error 9, though enough oil arrived meanwhile.
 - A recalculation starts from the order as it was sent. Agreeing to an offer that was withdrawn
@@ -33,7 +31,8 @@
 - Answering a callback with an error declines it. Declining, or an unclear answer, ends the call.
 - A tank's price may change while its oil is reserved. A reservation keeps the price that it was
   accepted at.
-- Once an order is released or poured, its name is forgotten, and sending it again is a new order.
+- Error 12 comes before errors 8, 10 and 11. A poured order's call gets it even on a connection with
+  too many open calls, or when it declines an offer that hasn't been withdrawn yet.
 - Closing a connection drops its open calls, and keeps its reservations. The server closes one after
   an hour of silence, or after a line that isn't a single request or response with an id, or that
   repeats a field.

@@ -7,8 +7,8 @@ reserves its oil, and the calls that needed that oil are recalculated.
     stet build
     tmp/main --listen 127.0.0.1:7400 --data data
 
-Tanks and reservations are saved in the `--data` folder. There's no sign-in, since the server is for
-a trusted network.
+Tanks, reservations and poured orders' names are saved in the `--data` folder. There's no sign-in,
+since the server is for a trusted network.
 
 ## A session
 The protocol is JSON-RPC 2.0 over TCP, with one message on each line, and both ends make calls.
@@ -52,6 +52,11 @@ in `call`:
 
 If a response is lost, send the same order again: if it has a reservation, that's returned.
 
+The server remembers the names of the 10,000 orders that were poured most recently. `blend`,
+`reservation`, `release` and `pour` give error 12 for those, which also tells you that a pour with a
+lost response went through. A call that's still open for one has its offer withdrawn, and ends with
+error 12. An older name is free again, and a released or declined order's name is free at once.
+
 Errors have JSON-RPC's own codes, or these:
 
 | Code | Meaning | Code | Meaning |
@@ -61,7 +66,7 @@ Errors have JSON-RPC's own codes, or these:
 | 3 | No such tank | 9 | There's no free oil |
 | 4 | That oil is reserved | 10 | The offer was declined |
 | 5 | That order has no reservation | 11 | The answer doesn't fit its callback |
-| 6 | That order is reserved for another target | | |
+| 6 | That order is reserved for another target | 12 | That order has been poured |
 
 A tank or an order has at most 10,000,000 liters, and a line at most 4,096 bytes. A name is 1 to 64
 letters, digits, dots, dashes or underscores.

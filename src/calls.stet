@@ -41,9 +41,14 @@ pub fn Calls.take_output(edit self) -> Text { replace(edit @output, "") }
 
 pub fn Calls.open(edit self, request: rpc.Request) {
   call = Call.read(request)
+
+  // A poured order is reported as that, even if there's no room for another call.
+  if is_poured(call) { return @refuse(call, :already_poured) }
   if @being_planned + @unanswered.size >= max_open_calls { fail Refusal.too_many_calls }
   @plan(call)
 }
+
+fn is_poured(call: Call) -> Bool { database.state().poured.has(call.order) }
 
 // Always plans for the order as it was sent, since an agreement covers only its own offer.
 fn Calls.plan(edit self, call: Call) {
@@ -66,7 +71,7 @@ pub fn Calls.catch_up(edit self) {
 }
 
 fn Calls.update_offers(edit self, state: State, plans: [Plan]) {
-  // **No offer stays open** if this state can't supply it, or has a reservation for its order.
+  // **No offer stays open** if this state can't supply it, or its order is reserved or poured.
   claim every _, callback in @unanswered { is_current(state, callback.call, callback.offer) }
 
   ids = @unanswered.keys()
@@ -85,7 +90,7 @@ fn Calls.update_offers(edit self, state: State, plans: [Plan]) {
       some(planned) if is_current(state, call, planned) => {
         @make_offer(Callback { call, offer: planned })
       }
-      none if not state.reservations.has(call.order) => @refuse(call, :no_oil)
+      none if state.is_name_free(call.order) => @refuse(call, :no_oil)
       else => @plan(call)  // Another call was accepted while this one was being planned.
     }
   }
@@ -95,12 +100,14 @@ fn Calls.update_offers(edit self, state: State, plans: [Plan]) {
 fn is_current(state: State, call: Call, offer: Offer) -> Bool {
   // Whatever the caller accepts can then be reserved.
   claim if result {
-    state.reservations.row(call.order) is none and every answer: Answer {
-      if offer.accepted_by(answer) is some(accepted) { state.can_supply(accepted.recipe) }
-    }
+    state.reservations.row(call.order) is none
+      and not state.poured.has(call.order)
+      and every answer: Answer {
+        if offer.accepted_by(answer) is some(accepted) { state.can_supply(accepted.recipe) }
+      }
   }
 
-  not state.reservations.has(call.order) and offer.recipes().all(recipe => state.can_supply(recipe))
+  state.is_name_free(call.order) and offer.recipes().all(recipe => state.can_supply(recipe))
 }
 
 fn Calls.make_offer(edit self, take callback: Callback) {
@@ -152,13 +159,18 @@ pub fn Calls.hear_answer(edit self, response: rpc.Response) {
 
   id = response.id.text().to_int() else return
   Callback { call, offer } = @unanswered.swap_remove(id) else return
-  answer = callbacks.read_answer(response) else return @refuse(call, :bad_answer)
-  if answer is :decline { return @refuse(call, :declined) }
-  accepted = offer.accepted_by(answer) else return @refuse(call, :bad_answer)
+  answer = callbacks.read_answer(response) else return @turn_down(id, call, :bad_answer)
+  if answer is :decline { return @turn_down(id, call, :declined) }
+  accepted = offer.accepted_by(answer) else return @turn_down(id, call, :bad_answer)
 
   reserved = save_reservation(call.order, accepted) catch reason { return @refuse(call, reason) }
 
   if reserved is some(reservation) { @complete(call, reservation) } else { @withdraw(id, call) }
+}
+
+// An answer can be read before a pour is noticed, and its call still has to hear of the pour.
+fn Calls.turn_down(edit self, id: Int, call: Call, reason: Refusal) {
+  if is_poured(call) { @withdraw(id, call) } else { @refuse(call, reason) }
 }
 
 spec fn Calls.callback_for(self, response: rpc.Response) -> Callback? {

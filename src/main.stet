@@ -25,7 +25,7 @@ claim never uses state.State.pour except [methods.respond]
 
 data Options is cli.Cli {
   listen: net.Address,  // where clients connect
-  data: cli.File?,      // the folder for tanks and reservations (data by default)
+  data: cli.File?,      // the folder for tanks and orders (data by default)
 }
 
 fn run_listener(address: net.Address) {

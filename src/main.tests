@@ -400,6 +400,25 @@ test "a pour is remembered after a crash, and reported even if there's no free o
   })
 }
 
+test "a pour is reported even on a connection that has no room for another call" {
+  with_mild(() => {
+    pour_a17(400)
+    _ = send("sales", List.filled_by(256, i => request(i, "blend", any_oil("B-{i}", 1))).join(""))
+    expect call("sales", "blend", any_oil("A-18", 1)) == "error 8"
+    expect call("sales", "blend", any_oil("A-17", 1)) == "error 12"
+  })
+}
+
+test "two pours of one order that wait for the same slow disk pour it once" {
+  with_mild(() => {
+    reserve_a17(400)
+    set_disk_fault(:slow(500ms))
+    replies = simulate(only: [], () => tasks.map_index(2, i => call("cellar{i}", "pour", a17)))
+    expect replies.sorted() == ["error 12", "true"]
+    expect_mild(600, 0)
+  })
+}
+
 test "a released or declined order's name is free at once" {
   with_mild(() => {
     reserve_a17(400)
@@ -686,6 +705,19 @@ test "whatever fails, an order is released or poured whole or not at all" {
 
     said = call("audit", "reservation", `{"order":"a"}`)
     expect if kept.0 == "[]" { said == refusal } else { field(said, "order") == `"a"` }
+  })
+}
+
+// The second pour may run while the first is still being saved.
+test "whatever fails, error 12 is only sent for a pour that's kept" {
+  with_mild(() => {
+    reserve_a17(400)
+    set_disk_fault(:slow(500ms))
+    replies = simulate(() => tasks.map_index(2, i => call("cellar{i}", "pour", a17)))
+    power_loss()
+    set_disk_fault(:ok)
+    start([])
+    if replies.has("error 12") { expect_mild(600, 0) }
   })
 }
 

@@ -29,7 +29,7 @@ pub fn respond(request: rpc.Request) -> Text fails rpc.Error | Refusal {
     }
     "reservation" => {
       order = request.read_params<OneOrder>().order
-      reservation = database.state().reservations.get(order) else fail Refusal.no_such_order
+      reservation = database.state().reservation(order)
       return rpc.result_line(request.id, views.of_reservation(order, reservation))
     }
     "set_tank" => {

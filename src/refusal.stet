@@ -12,4 +12,5 @@ pub table Refusal       | code: Int | message: Str {
   no_oil                | 9         | "there's no free oil"
   declined              | 10        | "the offer was declined"
   bad_answer            | 11        | "the callback's answer doesn't fit its offer"
+  already_poured        | 12        | "that order has been poured"
 }

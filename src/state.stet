@@ -9,6 +9,7 @@ import server/store
 import ./blending { Stock }
 import ./offer { Accepted, Offer }
 import ./oil { Liters, Name, Oil }
+import ./poured { Poured }
 import ./recipe { Draw, liters_from, Recipe }
 import ./refusal { Refusal }
 import ./tank { Tank }
@@ -25,6 +26,7 @@ pub type State {
   pub readonly tanks: Tanks = store.Table(max_rows: oil.max_tanks),
   pub readonly reservations: store.Table<Name, Reservation> =
     store.Table(max_rows: max_reservations),
+  pub readonly poured: Poured = Poured(),
   pub readonly revision: Int = 0,  // Connections watch this count of changes.
 }
 
@@ -168,8 +170,19 @@ pub proof fn new_offer_can_be_supplied(state: State, wanted: Target) {
 
 // ## Reservations
 
+// Whether an order may be reserved under this name.
+pub fn State.is_name_free(self, order: Name) -> Bool {
+  not @reservations.has(order) and not @poured.has(order)
+}
+
+pub fn State.reservation(self, order: Name) -> Reservation {
+  if @poured.has(order) { fail Refusal.already_poured }
+  @reservations.get(order) else fail Refusal.no_such_order
+}
+
 // Returns an order's reservation, so that a caller who missed the response can repeat the order.
 pub fn State.earlier_reservation(self, order: Name, wanted: Target) -> Reservation? {
+  if @poured.has(order) { fail Refusal.already_poured }
   earlier = try @reservations.get(order)
   if earlier.wanted != wanted { fail Refusal.order_exists }
   earlier
@@ -177,8 +190,11 @@ pub fn State.earlier_reservation(self, order: Name, wanted: Target) -> Reservati
 
 // Returns none, and changes nothing, if the offer is out of date.
 pub fn State.reserve(edit self, order: Name, accepted: Accepted) -> Reservation? {
-  // **Reserving** works whenever the order has no reservation, its oil is free and there's room.
-  claim if (old @reservations).has(order) or not (old self).can_supply(accepted.recipe) {
+  // **Reserving** works whenever the order isn't reserved or poured, its oil is free and there's
+  // room.
+  claim if (old @reservations).has(order)
+      or (old @poured).has(order)
+      or not (old self).can_supply(accepted.recipe) {
     succeeds and result is none and identical(self, old self)
   } else if (old @reservations).size() >= max_reservations {
     fails :too_many_reservations
@@ -195,7 +211,7 @@ pub fn State.reserve(edit self, order: Name, accepted: Accepted) -> Reservation?
       and tanks_moved(old @tanks, @tanks, saved.recipe.draws, :reserved)
   }
 
-  if @reservations.has(order) or not @can_supply(accepted.recipe) { return none }
+  if not @is_name_free(order) or not @can_supply(accepted.recipe) { return none }
   if @reservations.size() >= max_reservations { fail Refusal.too_many_reservations }
   reserve_draws(edit @tanks, accepted.recipe.draws)
   reservation = Reservation { wanted: accepted.wanted, recipe: accepted.recipe }
@@ -218,7 +234,9 @@ fn reserve_draws(edit tanks: Tanks, draws: [Draw]) {
 
 // Ends a reservation, and frees its oil for other orders.
 pub fn State.release(edit self, order: Name) {
-  claim if (old @reservations).row(order) is some(ended) {
+  claim if (old @poured).has(order) {
+    fails :already_poured
+  } else if (old @reservations).row(order) is some(ended) {
     succeeds
       and @reservations.row(order) is none
       and @reservations.differs_only_at(old @reservations, order)
@@ -237,13 +255,16 @@ pub fn State.release(edit self, order: Name) {
   }
 }
 
-// Ends a reservation, and takes its oil out of the tanks.
+// Ends a reservation, takes its oil out of the tanks, and remembers the order's name.
 pub fn State.pour(edit self, order: Name) {
-  claim if (old @reservations).row(order) is some(ended) {
+  claim if (old @poured).has(order) {
+    fails :already_poured
+  } else if (old @reservations).row(order) is some(ended) {
     succeeds
       and @reservations.row(order) is none
       and @reservations.differs_only_at(old @reservations, order)
       and tanks_moved(old @tanks, @tanks, ended.recipe.draws, :poured)
+      and @poured.follows(old @poured, order)
   } else {
     fails :no_such_order
   }
@@ -256,10 +277,12 @@ pub fn State.pour(edit self, order: Name) {
     source.pour(draw.liters)
     @tanks.put(draw.tank, source)
   }
+
+  @poured.add(order)
 }
 
 fn State.end_reservation(edit self, order: Name) -> Recipe {
-  reservation = @reservations.get(order) else fail Refusal.no_such_order
+  reservation = @reservation(order)
   @reservations.remove(order)
   reservation.recipe
 }

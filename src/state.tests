@@ -66,7 +66,8 @@ test "releasing frees the oil, pouring removes it, and neither works twice" {
   expect levels(released) == [(100, 0), (100, 0)]
   expect levels(poured) == [(40, 0), (40, 0)]
   expect released.pour("a") fails :no_such_order
-  expect poured.release("a") fails :no_such_order
+  expect poured.release("a") fails :already_poured
+  expect poured.reserve("a", accepted(2)) is none
 }
 
 test "a full cellar takes no new tank, but its own can still change" {
@@ -84,6 +85,21 @@ test "there's a limit on reservations, and ending one makes room" {
   expect state.reserve("more", liter) fails :too_many_reservations
   state.pour("order0")
   expect state.reserve("more", liter) is not none
+}
+
+test "the 10,000 latest pours are remembered, and a name that's poured again starts afresh" {
+  var state = State {}
+  state.set_tank("mild", 20_000, mild)
+  liter = accepted_from(state, Target { liters: 1 }) else panic("there's no recipe")
+  for i in reverse 1..=10_001 {
+    expect state.reserve("P{i}", liter) is not none
+    state.pour("P{i}")
+  }
+
+  for i in 1..=10_000 { expect state.reserve("P{i}", liter) is none }
+  expect state.reserve("P10001", liter) is not none
+  state.pour("P10001")
+  expect state.poured.has("P10001") and state.poured.has("P9999") and state.is_name_free("P10000")
 }
 
 test "the rules refuse changes that skip the methods" {
