@@ -98,7 +98,13 @@ smaller or looser than it has to be.
   with. A reservation is never edited or replaced. All of this is proved of every change to the
   saved data, starting from an empty cellar.
 - Reserving, releasing and pouring move exactly that recipe's liters, and change no oil and no other
-  order. Reserving isn't refused if the oil is free, the order has no reservation and there's room.
+  order. Reserving isn't refused if the oil is free, the order's name is free and there's room.
+
+**Poured orders** (src/poured.stet, src/state.stet, src/validity.stet)
+- A pour remembers its order's name, until the 10,000th pour after it. No other change adds or
+  forgets a name, and no pour is refused because of how many there are.
+- A remembered order never has a reservation. Reserving it changes nothing, and pouring or releasing
+  it is refused.
 
 **Agreement** (src/callbacks.stet, src/calls.stet, src/methods.stet, src/main.stet)
 - Only a `choice` by itself is read as a choice, and only a plain yes as a yes.
@@ -132,6 +138,8 @@ again when the server starts.
   on the params that they're sent.
 - That one connection can't answer another's callback, that a change wakes the other connections,
   and that a withdrawn offer is announced and followed by a new one or a response.
+- That `blend` and `reservation` give error 12 for a poured order, and that its open calls end with
+  that, over generated timings.
 - Races between clients, and that a confirmed reservation, release or pour survives a crash. One
   test compares the whole server with a plain ledger, over generated orders, late answers and power
   cuts.

@@ -60,6 +60,7 @@ pub State is saved_state.Stored {
     // **Every change** keeps the state valid, including any that's added later.
     if not tx.skips_proof {
       proved require if before.is_valid() { after.is_valid() }
+      proved require remembers_pours(before, after)
     }
   }
 }

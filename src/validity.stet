@@ -2,7 +2,9 @@
 // every change keeps it so. None of this runs.
 part of state
 
-spec fn State.is_valid(self) -> Bool { @totals_are_right() and @holds_reserved_oil() }
+spec fn State.is_valid(self) -> Bool {
+  @totals_are_right() and @holds_reserved_oil() and @reserves_no_poured_order()
+}
 
 // The liters that all of the saved recipes draw from a tank.
 spec fn State.drawn_from(self, name: Name) -> Int {
@@ -21,6 +23,22 @@ spec fn State.holds_reserved_oil(self) -> Bool {
         @tanks.row(draw.tank) is some(source) and source.oil.is_same_but_for_cost(draw.oil)
       }
     }
+  }
+}
+
+// **A poured order** has no reservation, and so no oil to pour, for as long as it's remembered.
+spec fn State.reserves_no_poured_order(self) -> Bool {
+  every order: Name {
+    @poured.pours_since(order) is none or @reservations.row(order) is none
+  }
+}
+
+// **Only a pour** adds a name, or brings one closer to being forgotten.
+spec fn remembers_pours(before: State, after: State) -> Bool {
+  identical(after.poured, before.poured) or any order: Name {
+    before.reservations.row(order) is some(ended)
+      and tanks_moved(before.tanks, after.tanks, ended.recipe.draws, :poured)
+      and after.poured.follows(before.poured, order)
   }
 }
 
