@@ -18,6 +18,8 @@ from fractions import Fraction
 PORT = int(os.environ["PORT"])
 PROPERTIES = ["acidity", "fruitiness", "harvest", "cost"]
 MAX_TANKS, MAX_LITERS, MAX_OPEN_CALLS, MAX_NAME = 200, 10_000_000, 256, 64
+MAX_POURED = 10_000
+MILD = {"acidity": 0.2, "fruitiness": 3, "harvest": 2026, "cost": 8}
 
 
 @contextmanager
@@ -39,8 +41,11 @@ class Client:
         self.lines = self.socket.makefile()
 
     def send(self, **message):
-        line = json.dumps({"jsonrpc": "2.0", **message}, default=float)
-        self.socket.sendall(line.encode() + b"\n")
+        self.send_in_one_write(message)
+
+    def send_in_one_write(self, *messages):
+        lines = [json.dumps({"jsonrpc": "2.0", **message}, default=float) + "\n" for message in messages]
+        self.socket.sendall("".join(lines).encode())
 
     def receive(self):
         return json.loads(self.lines.readline(), parse_float=Fraction)
@@ -218,11 +223,74 @@ def widest_recipe_is_kept_and_poured():
         assert [(tank["liters"], tank["reserved"]) for tank in client.call("tanks")] == [(0, 0)] * MAX_TANKS
 
 
+def order_liters(client, order, liters):
+    """Returns the order's callback, or its response if there's none."""
+    client.send(id="first", method="blend", params={"order": order, "target": {"liters": liters}})
+    return client.receive()
+
+
+def reserve_a_liter(client, order):
+    callback = order_liters(client, order, 1)
+    assert callback["method"] == "confirm"
+    client.send(id=callback["id"], result={"accept": True})
+    assert client.receive()["result"]["order"] == order
+
+
+def latest_pours_are_remembered():
+    orders = [f"P{i}" for i in range(MAX_POURED + 1, 0, -1)]
+    with server("poured"):
+        Client().call("set_tank", tank="mild", liters=20_000, oil=MILD)
+
+    for half in [orders[: MAX_POURED // 2], orders[MAX_POURED // 2 :]]:
+        with server("poured"):
+            client = Client()
+            for order in half:
+                reserve_a_liter(client, order)
+                assert client.call("pour", order=order) is True
+
+    with server("poured"):
+        client = Client()
+        for order in orders[1:]:
+            assert order_liters(client, order, 1)["error"]["code"] == 12
+        reserve_a_liter(client, orders[0])
+        assert client.call("reservations") == orders[:1]
+
+
+def repeat_racing_its_pour_reserves_nothing():
+    """Here, unlike in a scene, planning takes time and can end on either side of the pour."""
+    with server("race"):
+        client = Client()
+        for i in range(200):
+            order = f"A-{i}"
+            client.call("set_tank", tank="mild", liters=1_000, oil=MILD)
+            callback = order_liters(client, order, 400)
+            client.send_in_one_write(
+                dict(id="repeat", method="blend", params={"order": order, "target": {"liters": 400}}),
+                dict(id=callback["id"], result={"accept": True}),
+                dict(id="pour", method="pour", params={"order": order}),
+            )
+            replies = {}
+            while len(replies) < 3:
+                message = client.receive()
+                if message.get("method") == "confirm":
+                    client.send(id=message["id"], result={"accept": True})
+                elif "method" not in message:
+                    assert message["id"] not in replies
+                    replies[message["id"]] = message
+
+            assert replies["pour"]["result"] is True
+            repeat = replies["repeat"]
+            assert repeat.get("result") == replies["first"]["result"] or repeat["error"]["code"] == 12
+            assert [(tank["liters"], tank["reserved"]) for tank in client.call("tanks")] == [(600, 0)]
+
+
 for check in [
     competing_buyers_empty_the_cellar,
     largest_numbers_hide_no_recipe,
     hardest_orders_get_an_offer,
     widest_recipe_is_kept_and_poured,
+    latest_pours_are_remembered,
+    repeat_racing_its_pour_reserves_nothing,
 ]:
     started = time.monotonic()
     check()
