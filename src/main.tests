@@ -453,6 +453,28 @@ test "a repeat that's sent in one write with the acceptance and the pour isn't o
   })
 }
 
+// ## Prices
+
+fn price(name: Str, cost: Str) -> Text { `{"tank":"` + name + `","cost":` + cost + "}" }
+
+test "a price can be changed after a pour without bringing its oil back" {
+  with_mild(() => {
+    pour_a17(400)
+    expect call("office", "set_price", price("mild", "9")) == "true"
+    expect_mild(600, 0, "9.00")
+    power_loss()
+    close("audit")
+    start([])
+    expect_mild(600, 0, "9.00")
+
+    callback = offer_for("export", "B-1", 1000)
+    expect field(callback, "method") == `"relax"`
+    expect field(callback, "params.alternatives.0.target.liters") == "600"
+    expect field(callback, "params.alternatives.0.total_cost") == "5400.00"
+    expect field(callback, "params.alternatives.1") == ""
+  })
+}
+
 // ## Against a plain ledger
 
 type Seller = sales | export
