@@ -475,13 +475,35 @@ test "a price can be changed after a pour without bringing its oil back" {
   })
 }
 
+test "a price change that races a pour or a release leaves the liters as that does" {
+  (method, liters_left) = each(("pour", 600), ("release", 1000))
+  with_mild(() => {
+    reserve_a17(400)
+    set_disk_fault(:slow(500ms))
+    replies = simulate(only: [], () => {
+      tasks.all(
+        () => call("cellar", method, a17),
+        () => call("office", "set_price", price("mild", "9")),
+      )
+    })
+
+    expect replies == ("true", "true")
+    expect_mild(liters_left, 0, "9.00")
+  })
+}
+
 // ## Against a plain ledger
 
 type Seller = sales | export
 type Order = a | b | c
-type Source = mild | sharp
 type Amount = Int where 1 <= it <= 120
+type Cost = Int where 4 <= it <= 9
 type Index = Int where 0 <= it <= 2
+
+table Source | acidity: Str {
+  mild       | "0.20"
+  sharp      | "0.80"
+}
 
 type Action =
   | order(Seller, Order, Amount)
@@ -489,6 +511,7 @@ type Action =
   | release(Order)
   | pour(Order)
   | fill(Source, Amount)
+  | reprice(Source, Cost)
   | lose_power
 
 type Actions = List<Action> where it.size <= 24
@@ -496,6 +519,7 @@ type Actions = List<Action> where it.size <= 24
 // What the clients know from the lines that they've exchanged. It uses none of the server's code.
 data Ledger {
   liters: List<Int> = [100, 100],
+  costs: List<Int> = [8, 5],
   callbacks: List<List<Text>> = [[], []],
   closed: Set<(Seller, Text)> = Set(),
   recipes: Map<Text, Text> = Map(),
@@ -547,6 +571,8 @@ fn Ledger.agree(edit self, seller: Seller, callback: Str, choice: Index) {
     expect not @recipes.has(order) and not @poured.has(order)
     expect field(lines[0], "id") == field(callback, "params.call")
     expect field(lines[0], "result.recipe") == recipe
+    cost = Source.all.sum(source => drawn(recipe, source) * @costs[Int(source)])
+    expect field(recipe, "total_cost") == "{cost}.00"
     @recipes[order] = recipe
   }
 
@@ -567,6 +593,10 @@ fn Ledger.end(edit self, method: Str, order: Order) -> Text? {
 
 fn one_order(order: Order) -> Text { `{"order":"` + order.name + `"}` }
 
+fn Ledger.tank_with(self, source: Source, liters: Int) -> Text {
+  tank(source.name, liters, source.acidity, "{@costs[Int(source)]}.00")
+}
+
 fn Ledger.act(edit self, id: Int, action: Action) {
   match action {
     :order(seller, order, liters) =>
@@ -581,21 +611,20 @@ fn Ledger.act(edit self, id: Int, action: Action) {
       @poured.add(order.name)
     }
     :fill(source, liters) => {
-      params = if source is :mild {
-        tank("mild", liters, "0.2", "8")
-      } else {
-        tank("sharp", liters, "0.8", "5")
-      }
-
+      params = @tank_with(source, liters)
       is_enough = liters >= @reserved_in(source)
       expect call("cellar", "set_tank", params) == if is_enough { "true" } else { "error 4" }
       if is_enough { @liters[Int(source)] = liters }
+    }
+    :reprice(source, cost) => {
+      expect call("cellar", "set_price", price(source.name, "{cost}")) == "true"
+      @costs[Int(source)] = cost
     }
     :lose_power => {
       power_loss()
       for connection in ["sales", "export", "cellar"] { close(connection) }
       start([])
-      self = Ledger { liters: @liters, recipes: @recipes, poured: @poured }
+      self = Ledger { liters: @liters, costs: @costs, recipes: @recipes, poured: @poured }
     }
   }
 }
@@ -605,6 +634,7 @@ fn Ledger.audit(self) {
   for i, source in Source.all {
     expect field(tanks, "{i}.liters") == "{@liters[i]}"
     expect field(tanks, "{i}.reserved") == "{@reserved_in(source)}"
+    expect field(tanks, "{i}.oil") == field(@tank_with(source, @liters[i]), "oil")
     expect @reserved_in(source) <= @liters[i]
   }
 
@@ -667,7 +697,10 @@ test "so does a day with every kind of step" {
     :order(:sales, :a, 30),
     :agree(:sales, 0, 0),
     :order(:sales, :b, 30),
+    :reprice(:mild, 9),
+    :agree(:sales, 1, 0),
     :agree(:sales, 0, 0),
+    :reprice(:mild, 4),
     :lose_power,
     :pour(:a),
   ])
