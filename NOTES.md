@@ -1,8 +1,7 @@
 # Notes
 
 ## Open questions
-- **Should a price change have its own method?** `set_tank` restates the liters too, so if an order
-  is poured between reading a tank and setting its price, the poured liters are counted again.
+None.
 
 ## Rules that must always hold
 1. My recipe is in whole liters, and they add up to exactly what I ordered.
@@ -13,6 +12,8 @@
    be reserved again. While a poured order's name is remembered, no oil is reserved or poured for it
    again, whatever the timing, and even after a crash.
 6. Once I'm told that oil is reserved, it stays mine and stays the same oil, even after a crash.
+7. `set_price` never changes any tank's liters, reserved liters, acidity, fruitiness or harvest, or
+   any reservation.
 
 ## Other rules
 - An offer holds no oil and doesn't expire. The first acceptance to arrive wins, whichever order was

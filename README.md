@@ -33,6 +33,7 @@ acidity, so the caller is offered 120 liters or 0.4%, and takes the first.
 | `release` | `order` | `true`. The reservation ends, and its oil is free again |
 | `pour` | `order` | `true`. The reservation ends, and its oil leaves the tanks |
 | `set_tank` | `tank`, `liters`, `oil` | `true`. It adds a tank, or says what one now holds |
+| `set_price` | `tank`, `cost` | `true`. It changes that tank's cost, and nothing else |
 | `remove_tank` | `tank` | `true` |
 | `tanks` | | Each tank, with its `liters`, `reserved` and `oil` |
 
@@ -40,6 +41,9 @@ An `oil` has `acidity` (0 to 100 percent), `fruitiness` (0 to 10), `harvest` (a 
 2200) and `cost` (for a liter, up to 10,000), each with at most two decimal places. A `target` has
 `liters`, and for any of those four, a `min`, a `max` or both, which limit the blend's average.
 Harvest is an average too, so half 2025 and half 2027 counts as 2026.
+
+`set_tank` is for liters that were just measured. Restating liters that you read earlier would bring
+back any oil that has been poured since, so change a price with `set_price`.
 
 A connection can have many `blend` calls open. The server calls back for each, with that call's id
 in `call`:
@@ -99,6 +103,8 @@ smaller or looser than it has to be.
   saved data, starting from an empty cellar.
 - Reserving, releasing and pouring move exactly that recipe's liters, and change no oil and no other
   order. Reserving isn't refused if the oil is free, the order's name is free and there's room.
+- `set_price` gives the tank that it names the cost that it was sent. It changes nothing else about
+  any tank, and no reservation.
 
 **Poured orders** (src/poured.stet, src/state.stet, src/validity.stet)
 - A pour remembers its order's name, until the 10,000th pour after it. No other change adds or

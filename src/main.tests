@@ -475,6 +475,47 @@ test "a price can be changed after a pour without bringing its oil back" {
   })
 }
 
+test "only a new price withdraws an offer, and a reservation keeps its own" {
+  with_mild(() => {
+    reserve_a17(400)
+    callback = offer_for("export", "B-1", 100)
+    expect field(callback, "params.recipe.total_cost") == "800.00"
+    expect call("office", "set_price", price("mild", "8")) == "true"
+    expect send("export", "") == []
+
+    expect call("office", "set_price", price("mild", "9.25")) == "true"
+    [withdrawn, again] = send("export", "") else panic("there was no new offer")
+    expect field(withdrawn, "params.callback") == field(callback, "id")
+    expect field(again, "params.recipe.total_cost") == "925.00"
+    expect field(call("audit", "reservation", a17), "recipe.total_cost") == "3200.00"
+    expect_mild(1000, 400, "9.25")
+  })
+}
+
+test "a price has to be within its limits, for a known tank, and come with nothing else" {
+  with_mild(() => {
+    expect call("office", "set_price", price("sharp", "9")) == "error 3"
+    for params in [
+      price("mild", "-1"),
+      price("mild", "8.005"),
+      price("mild", "10000.01"),
+      price("mild", "null"),
+      price("a b", "9"),
+      `{"tank":"mild"}`,
+      `{"cost":9}`,
+      `{"tank":"mild","cost":9,"liters":500}`,
+    ] {
+      expect call("office", "set_price", params) == "error -32602"
+    }
+
+    expect_mild(1000, 0)
+    for cost in ["0", "10000"] {
+      expect call("office", "set_price", price("mild", cost)) == "true"
+      expect_mild(1000, 0, "{cost}.00")
+    }
+  })
+}
+
 test "a price change that races a pour or a release leaves the liters as that does" {
   (method, liters_left) = each(("pour", 600), ("release", 1000))
   with_mild(() => {

@@ -1,13 +1,14 @@
 // The methods that are answered at once. A write is answered when it's safely on disk.
 import json { Json }
 import server/saved_state
-import ./oil { Liters, Name, Oil }
+import ./oil { Level, Liters, Name, Oil }
 import ./refusal { Refusal }
 import ./rpc
 import ./state { change, database, State }
 import ./views
 
 data SetTank is Json { tank: Name, liters: Liters, oil: Oil }
+data SetPrice is Json { tank: Name, cost: Level }
 data OneTank is Json { tank: Name }
 data OneOrder is Json { order: Name }
 
@@ -17,8 +18,19 @@ pub fn respond(request: rpc.Request) -> Text fails rpc.Error | Refusal {
   claim before State.release(_, order) { asks(request, "release", order) }
   claim before State.pour(_, order) { asks(request, "pour", order) }
 
+  // **A `set_price` request** sets the price that it names, and never restates or removes a tank.
+  claim before State.set_price(_, tank, cost) {
+    request.method == "set_price" and rpc.says(request.params_text(), SetPrice { tank, cost })
+  }
+
+  claim if succeeds and request.method == "set_price" { State.set_price returned _ }
+  claim if request.method == "set_price" {
+    State.set_tank never called and State.remove_tank never called
+  }
+
   // A write that isn't saved is never reported as done.
-  claim if succeeds and request.method is "set_tank" | "remove_tank" | "release" | "pour" {
+  claim if succeeds
+      and request.method is "set_tank" | "set_price" | "remove_tank" | "release" | "pour" {
     saved_state.Database.change returned _
   }
 
@@ -35,6 +47,10 @@ pub fn respond(request: rpc.Request) -> Text fails rpc.Error | Refusal {
     "set_tank" => {
       params = request.read_params<SetTank>()
       change(state => state.set_tank(params.tank, params.liters, params.oil))
+    }
+    "set_price" => {
+      params = request.read_params<SetPrice>()
+      change(state => state.set_price(params.tank, params.cost))
     }
     "remove_tank" => {
       tank = request.read_params<OneTank>().tank

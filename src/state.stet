@@ -8,7 +8,7 @@ import server/saved_state
 import server/store
 import ./blending { Stock }
 import ./offer { Accepted, Offer }
-import ./oil { Liters, Name, Oil }
+import ./oil { Level, Liters, Name, Oil }
 import ./poured { Poured }
 import ./recipe { Draw, liters_from, Recipe }
 import ./refusal { Refusal }
@@ -124,6 +124,26 @@ pub fn State.set_tank(edit self, name: Name, liters: Liters, contents: Oil) {
   if @tanks.update(name, existing => existing.set(liters, contents)) { return }
   if @tanks.size() >= oil.max_tanks { fail Refusal.too_many_tanks }
   @tanks.insert(name, Tank(liters, contents))
+}
+
+pub fn State.set_price(edit self, name: Name, cost: Level) {
+  // **A price change** sets that tank's cost, and nothing else.
+  claim if (old @tanks).row(name) is some(was) {
+    succeeds
+      and @tanks.row(name) is some(now)
+      and now.oil.cost == cost
+      and now.oil.is_same_but_for_cost(was.oil)
+      and now.liters == was.liters
+      and now.reserved == was.reserved
+  } else {
+    fails :no_such_tank
+  }
+
+  claim @tanks.differs_only_at(old @tanks, name)
+  claim identical(self, State { ..old self, tanks: @tanks })
+  claim if succeeds and (old self).is_valid() { @is_valid() }
+
+  if not @tanks.update(name, existing => existing.set_price(cost)) { fail Refusal.no_such_tank }
 }
 
 pub fn State.remove_tank(edit self, name: Name) {

@@ -1,6 +1,6 @@
 // One tank. Other modules can't write its fields, and each method makes its own checks.
 import server/store
-import ./oil { Liters, Oil }
+import ./oil { Level, Liters, Oil }
 import ./recipe { Draw }
 import ./refusal { Refusal }
 
@@ -50,6 +50,8 @@ pub fn Tank.set(edit self, liters: Liters, oil: Oil) {
   @liters = liters
   @oil = oil
 }
+
+pub fn Tank.set_price(edit self, cost: Level) { @oil.cost = cost }
 
 // Makes reserved oil free again.
 pub fn Tank.release(edit self, liters: Liters) {

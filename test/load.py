@@ -216,6 +216,11 @@ def widest_recipe_is_kept_and_poured():
         client.send(id=callback["id"], result={"accept": True})
         assert client.receive()["result"]["recipe"] == recipe
 
+        repriced = [{**tank, "oil": {**tank["oil"], "cost": 10_000}} for tank in client.call("tanks")]
+        for name in tanks:
+            assert client.call("set_price", tank=name, cost=10_000)
+        assert client.call("tanks") == repriced
+
     with server("wide"):
         client = Client()
         assert client.call("reservation", order=order)["recipe"] == recipe
