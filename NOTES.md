@@ -34,6 +34,8 @@ None.
   accepted at.
 - Error 12 comes before errors 8, 10 and 11. A poured order's call gets it even on a connection with
   too many open calls, or when it declines an offer that hasn't been withdrawn yet.
+- A name that's free again is free for every call, even one that has been waiting to be planned, or
+  for its client to read, through all 10,000 later pours.
 - Closing a connection drops its open calls, and keeps its reservations. The server closes one after
   an hour of silence, or after a line that isn't a single request or response with an id, or that
   repeats a field.
