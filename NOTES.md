@@ -14,6 +14,10 @@ None.
 6. Once I'm told that oil is reserved, it stays mine and stays the same oil, even after a crash.
 7. `set_price` never changes any tank's liters, reserved liters, acidity, fruitiness or harvest, or
    any reservation.
+8. Every recipe that I'm offered draws at least my `min_draw` from each tank that it uses, and no
+   liter from a tank outside my `each_tank`.
+9. No recipe uses more tanks than its own target allows, and I never get more tanks than my order
+   allowed unless I chose that very alternative.
 
 ## Other rules
 - An offer holds no oil and doesn't expire. The first acceptance to arrive wins, whichever order was
@@ -22,12 +26,21 @@ None.
   draws on changes its oil or price, or when its order is reserved by another call, or poured. It
   isn't withdrawn when more or cheaper oil arrives. For a new offer then, decline and order again.
 - A call may be answered from the oil that was free when it was planned. So it can get a `relax`, or
-  error 9, though enough oil arrived meanwhile.
+  error 9 or 13, though enough oil arrived meanwhile.
 - A recalculation starts from the order as it was sent. Agreeing to an offer that was withdrawn
   agrees to nothing, and an answer to a callback that isn't open is ignored.
 - The alternatives are the largest smaller volume that's found, and then one for each range that's
   enough to loosen by itself. If none is, several are loosened together, keeping closest to acidity,
-  then fruitiness, harvest and cost. If there's too little oil in all, those use all that's free.
+  then fruitiness, harvest and cost. If the free oil and the limits on the draws rule out the
+  ordered volume, those use the largest volume below it that's allowed. Last comes the order as it
+  was sent, with `max_tanks` raised to the fewest that will do. No target is offered twice, and
+  `min_draw` and `each_tank` never give way.
+- A tank qualifies if it's inside `each_tank` and has `min_draw` liters free. If any does, there's
+  always an offer. If none does, it's error 13, or 9 if there's no free oil at all. Errors 6, 8 and
+  12 come before both.
+- A limit on the draws counts as given even if it rules nothing out, as with a `min_draw` of 1 or an
+  empty `each_tank`. It's shown in the target, and repeating the order without it is error 6. A
+  limit that's `null` is -32602.
 - An answer's id has to be its callback's, as a number. One that's in quotes is ignored.
 - Answering a callback with an error declines it. Declining, or an unclear answer, ends the call.
 - A tank's price may change while its oil is reserved. A reservation keeps the price that it was
