@@ -27,6 +27,7 @@ pub fn cheapest(stock: Stock, target: Target) -> Outcome<Recipe> {
 }
 
 pub fn find(stock: Stock, target: Target, goal: Goal, edit budget: Budget) -> Outcome<Recipe> {
+  require stock.all(free => free.suits(target))
   claim if result is :found(recipe) { recipe.target == target and fits(recipe, stock) }
 
   match problem_for(stock, target).solve(goal, edit budget) {

@@ -84,13 +84,15 @@ fn Calls.update_offers(edit self, state: State, plans: [Plan]) {
     if @unanswered.swap_remove(id) is some(callback) { @withdraw(id, callback.call) }
   }
 
-  for Plan { call, offer } in plans {
+  for Plan { call, offer, had_free_oil } in plans {
     @being_planned -= 1
     match offer {
       some(planned) if is_current(state, call, planned) => {
         @make_offer(Callback { call, offer: planned })
       }
-      none if state.is_name_free(call.order) => @refuse(call, :no_oil)
+      none if state.is_name_free(call.order) => {
+        @refuse(call, if had_free_oil { :no_oil_fits } else { :no_oil })
+      }
       else => @plan(call)  // Another call was accepted while this one was being planned.
     }
   }

@@ -533,6 +533,121 @@ test "a price change that races a pour or a release leaves the liters as that do
   })
 }
 
+// ## Limits on the draws
+
+fn with_three_tanks(scenario: fn()) {
+  with_server(() => {
+    for (name, oil) in [
+      ("mild", `{"acidity":0.2,"fruitiness":3,"harvest":2026,"cost":8}`),
+      ("sharp", `{"acidity":0.8,"fruitiness":6,"harvest":2025,"cost":5}`),
+      ("old", `{"acidity":0.5,"fruitiness":2,"harvest":2024,"cost":4}`),
+    ] {
+      params = `{"tank":"` + name + `","liters":100,"oil":` + oil + "}"
+      expect call("cellar", "set_tank", params) == "true"
+    }
+
+    scenario()
+  })
+}
+
+// The params of an order whose target has these members.
+fn a17_for(members: Str) -> Text { `{"order":"A-17","target":{` + members + "}}" }
+
+// A recipe's target, less its empty ranges and its quotes, and then its draws and its cost.
+fn brief(recipe: Str) -> Text {
+  var target = field(recipe, "target").replace(`"`, "")
+  for name in ["acidity", "fruitiness", "harvest", "cost"] {
+    target = target.replace(",{name}:\{}", "").replace("{name}:\{},", "").replace("{name}:\{}", "")
+  }
+
+  taken = ["mild", "sharp", "old"].flat_map(name => {
+    ["draws.0", "draws.1", "draws.2"]
+      .filter(draw => field(recipe, "{draw}.tank") == "\"{name}\"")
+      .map(draw => "{name} {field(recipe, "{draw}.liters")}")
+  })
+
+  "{target} {taken.join(", ")} at {field(recipe, "total_cost")}"
+}
+
+// A `confirm`'s recipe, or a `relax`'s reason and then its alternatives.
+fn terms(callback: Str) -> List<Text> {
+  if field(callback, "method") == `"confirm"` { return [brief(field(callback, "params.recipe"))] }
+  alternatives = List.filled_by(7, i => field(callback, "params.alternatives.{i}"))
+  [field(callback, "params.reason").replace(`"`, "")]
+    + alternatives.filter(recipe => recipe != "").map(recipe => brief(recipe))
+}
+
+// Orders, and declines the offer.
+fn quote(members: Str) -> List<Text> {
+  callback = only(send("sales", request(1, "blend", a17_for(members))))
+  expect field(only(answer("sales", callback, `{"accept":false}`)), "error.code") == "10"
+  terms(callback)
+}
+
+test "each_tank keeps out oil that the averages would let in, and never gives way" {
+  with_three_tanks(() => {
+    order = `"liters":100,"acidity":{"max":0.35},"harvest":{"min":2025}`
+    label = `,"each_tank":{"harvest":{"min":2025}}`
+    expect quote(order)
+      == [`{liters:100,acidity:{max:0.35},harvest:{min:2025.00}} mild 50, old 50 at 600.00`]
+    expect quote(order + label) == [
+      `{liters:100,acidity:{max:0.35},harvest:{min:2025.00},each_tank:{harvest:{min:2025.00}}}`
+        + " mild 75, sharp 25 at 725.00",
+    ]
+    expect quote(`"liters":250,"acidity":{"max":0.4}` + label) == [
+      "impossible",
+      `{liters:150,acidity:{max:0.40},each_tank:{harvest:{min:2025.00}}}`
+        + " mild 100, sharp 50 at 1050.00",
+      `{liters:200,acidity:{max:0.50},each_tank:{harvest:{min:2025.00}}}`
+        + " mild 100, sharp 100 at 1300.00",
+    ]
+  })
+}
+
+test "an order that no tank qualifies for gets error 13, unless another error comes first" {
+  members = `"liters":100,"each_tank":{"harvest":{"min":2027}}`
+  with_three_tanks(() => {
+    order = a17_for(members)
+    expect field(only(send("sales", request(1, "blend", order))), "error")
+      == `{"code":13,"message":"no free oil fits the order's limits"}`
+
+    _ = send("busy", List.filled_by(256, i => request(i, "blend", any_oil("B-{i}", 1))).join(""))
+    expect call("busy", "blend", order) == "error 8"
+    close("busy")
+
+    _ = answer("sales", offer_for("sales", "A-18", 300), yes)
+    expect call("sales", "blend", order) == "error 9"
+    expect call("cellar", "release", `{"order":"A-18"}`) == "true"
+
+    reserve_a17(10)
+    expect call("sales", "blend", order) == "error 6"
+    expect call("cellar", "pour", a17) == "true"
+    expect call("sales", "blend", order) == "error 12"
+  })
+}
+
+test "a senseless limit on the draws is refused" {
+  with_three_tanks(() => {
+    for limit in [
+      `"each_tank":{"cost":{"max":5}}`,
+      `"each_tank":{"acidity":{"min":0.5,"max":0.4}}`,
+      `"each_tank":{"acidity":{"max":0.305}}`,
+      `"each_tank":{"harvest":{"least":2025}}`,
+      `"each_tank":{"harvest":null}`,
+      `"each_tank":[]`,
+      `"each_tank":null`,
+    ] {
+      expect call("sales", "blend", a17_for(`"liters":100,` + limit)) == "error -32602"
+    }
+  })
+}
+
+test "a range's end may still be null, though a limit on the draws may not" {
+  with_three_tanks(() => {
+    expect quote(`"liters":100,"acidity":{"max":null}`) == [`{liters:100} old 100 at 400.00`]
+  })
+}
+
 // ## Against a plain ledger
 
 type Seller = sales | export

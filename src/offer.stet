@@ -21,7 +21,7 @@ pub type Offer { pub readonly wanted: Target, pub readonly terms: Terms }
     }
   }
 
-// Returns none if there's no oil to offer.
+// Returns none if no tank qualifies.
 pub fn Offer.plan(stock: Stock, wanted: Target) -> Offer? {
   claim if result is some(offer) { offer.wanted == wanted }
 
@@ -30,13 +30,14 @@ pub fn Offer.plan(stock: Stock, wanted: Target) -> Offer? {
     every recipe in offer.recipes() { fits(recipe, stock) }
   }
 
-  reason: Shortfall = match blending.cheapest(stock, wanted) {
+  qualifying: Stock = stock.filter(free => free.suits(wanted))
+  reason: Shortfall = match blending.cheapest(qualifying, wanted) {
     :found(recipe) => return Offer { wanted, terms: :as_ordered(recipe) }
     :impossible => :impossible
     :gave_up => :search_limit
   }
 
-  alternatives = alternatives_to(stock, wanted)
+  alternatives = alternatives_to(qualifying, wanted)
   if alternatives.is_empty() { return none }
 
   // The search for looser ranges can come across a recipe that the first search gave up on.

@@ -9,13 +9,17 @@ import ./state { database }
 
 const orders_at_once = 4
 
-// There's no offer if there was no free oil.
-pub type Plan { pub readonly call: Call, pub readonly offer: Offer? }
+// There's no offer if no tank qualified.
+pub type Plan {
+  pub readonly call: Call,
+  pub readonly offer: Offer?,
+  pub readonly had_free_oil: Bool,
+}
   claim if @offer is some(offer) { offer.wanted == @call.wanted }
 
 pub fn Plan.new(take call: Call, stock: Stock) -> Plan {
   offer = Offer.plan(stock, call.wanted)
-  Plan { call, offer }
+  Plan { call, offer, had_free_oil: not stock.is_empty() }
 }
 
 pub shared port Planner = Queues { notify, add, next, finish, note_change, has_news, take_news }

@@ -13,6 +13,8 @@ pub type Draws = List<Draw> where it.size <= oil.max_tanks
 pub type Recipe { pub readonly target: Target, pub readonly draws: Draws }
   // **Recipes** add up to their target's volume, and are inside all of its ranges.
   claim meets(@draws, @target)
+  // **Draws** are all inside the target's limits on them.
+  claim every draw in @draws { is_allowed(draw, @target) }
   // Each draw is from a different tank, so they can be checked against the tanks one at a time.
   claim names_no_tank_twice(@draws)
 
@@ -43,6 +45,21 @@ spec fn meets(draws: [Draw], target: Target) -> Bool {
     )
 }
 
+// Whether a target allows this draw. For all of a tank's free oil, it's whether the tank qualifies.
+pub spec fn is_allowed(draw: Draw, target: Target) -> Bool {
+  if target.each_tank is some(ranges) {
+    averages_within(draw.oil.acidity.units, 1, ranges.acidity)
+      and averages_within(draw.oil.fruitiness.units, 1, ranges.fruitiness)
+      and averages_within(draw.oil.harvest.units, 1, ranges.harvest)
+  }
+}
+
+pub fn Draw.suits(self, target: Target) -> Bool {
+  claim result == is_allowed(self, target)
+
+  target.admits(@oil)
+}
+
 pub spec fn names_no_tank_twice(draws: [Draw]) -> Bool {
   every j in 0..draws.size {
     every i in 0..j { draws[i].tank != draws[j].tank }
@@ -62,10 +79,14 @@ spec fn averages_within(total: Int, liters: Int, range: Range) -> Bool {
 }
 
 pub fn Recipe.of(target: Target, draws: Draws) -> Recipe? {
-  claim (result is not none) == (meets(draws, target) and names_no_tank_twice(draws))
+  claim (result is not none)
+    == (meets(draws, target)
+      and names_no_tank_twice(draws)
+      and every draw in draws { is_allowed(draw, target) })
   claim if result is some(recipe) { recipe.target == target and recipe.draws == draws }
 
   if repeats_a_tank(draws) or draws.sum(draw => draw.liters) != target.liters { return none }
+  if not draws.all(draw => draw.suits(target)) { return none }
   for property in Property.all {
     range = target.range(property)
     total = weighted_total(draws, property)

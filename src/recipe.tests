@@ -1,4 +1,5 @@
 import ./samples { mix }
+import ./target { EachTank }
 
 test "a recipe has to add up to its volume" {
   liters = each(9, 10, 11)
@@ -36,4 +37,20 @@ test "a recipe can't name a tank twice, next to itself or apart" {
     each([mild, mild, sharp], [mild, sharp, mild], [mild, sharp, Draw { ..mild, tank: "sharp" }])
   expect Recipe.of(Target { liters: 12 }, draws) is none
   expect Recipe.of(Target { liters: 12 }, [mild, sharp, Draw { ..mild, tank: "spare" }]) is not none
+}
+
+test "every tank has to be inside each_tank, ends included, whatever the averages are" {
+  snug = EachTank {
+    acidity: Range { min: 0.20, max: 0.80 },
+    fruitiness: Range { min: 3, max: 6 },
+    harvest: Range { min: 2025, max: 2026 },
+  }
+
+  expect Recipe.of(Target { liters: 100, each_tank: snug }, mix(99, 1)) is not none
+  each_tank = each(
+    EachTank { acidity: Range { max: 0.79 } },
+    EachTank { fruitiness: Range { max: 5.99 } },
+    EachTank { harvest: Range { min: 2025.01 } },
+  )
+  expect Recipe.of(Target { liters: 100, each_tank }, mix(99, 1)) is none
 }

@@ -13,4 +13,5 @@ pub table Refusal       | code: Int | message: Str {
   declined              | 10        | "the offer was declined"
   bad_answer            | 11        | "the callback's answer doesn't fit its offer"
   already_poured        | 12        | "that order has been poured"
+  no_oil_fits           | 13        | "no free oil fits the order's limits"
 }

@@ -1,6 +1,6 @@
-// What an order asks for: a volume, and an acceptable range for each property.
+// What an order asks for: a volume, an acceptable range for each property, and limits on the draws.
 import json { Json }
-import ./oil { Hundredths, Level, Property }
+import ./oil { Hundredths, Level, Oil, Property }
 
 pub type Volume = Int where 1 <= it <= oil.max_liters
 
@@ -12,15 +12,33 @@ pub fn Range.low(self) -> Level { @min else 0 }
 
 pub fn Range.high(self) -> Level { @max else oil.max_level }
 
+fn Range.has(self, level: Level) -> Bool { @low() <= level <= @high() }
+
+// Ranges for the oil in every tank that's used, where a target's own are for the blend's averages.
+pub data EachTank {
+  acidity: Range = Range {},
+  fruitiness: Range = Range {},
+  harvest: Range = Range {},
+}
+
 pub data Target {
   liters: Volume,
   acidity: Range = Range {},
   fruitiness: Range = Range {},
   harvest: Range = Range {},
   cost: Range = Range {},
+  each_tank: EachTank? = none,
 }
 
-pub Target is Json
+pub Target is Json { null_is_none = false }
+
+// Whether a recipe may draw on this oil.
+pub fn Target.admits(self, contents: Oil) -> Bool {
+  ranges = @each_tank else return true
+  ranges.acidity.has(contents.acidity)
+    and ranges.fruitiness.has(contents.fruitiness)
+    and ranges.harvest.has(contents.harvest)
+}
 
 pub fn Target.range(self, property: Property) -> Range {
   match property {
@@ -54,13 +72,15 @@ pub fn Range.stretched_to(self, low: Level, high: Level) -> Range {
   Range { min: @min.map(least => min(least, low)), max: @max.map(most => max(most, high)) }
 }
 
-// Whether this asks for no more liters than `wanted`, and no range of it is any narrower.
+// Whether this asks for no more liters than `wanted`, and no range of it is any narrower. Its
+// limits on the draws have to be the same.
 pub spec fn Target.relaxes(self, wanted: Target) -> Bool {
   @liters <= wanted.liters
     and @acidity.covers(wanted.acidity)
     and @fruitiness.covers(wanted.fruitiness)
     and @harvest.covers(wanted.harvest)
     and @cost.covers(wanted.cost)
+    and @each_tank == wanted.each_tank
 }
 
 spec fn Range.covers(self, other: Range) -> Bool {
