@@ -16,8 +16,8 @@ pub data Problem { total: Int, stocks: List<Int>, costs: List<Int>, limits: List
 pub type Goal = any_answer | cheapest
 
 // Work is counted and not timed, so that the same problem gets the same answer. The tree spends
-// pivots, and if it can't finish, nudging spends moves.
-pub data Budget { pivots: Int, moves: Int = 0 }
+// pivots, and if it can't finish, nudging spends moves. Selecting among the sources spends cells.
+pub data Budget { pivots: Int, moves: Int = 0, cells: Int = 0 }
 
 // With `gave_up`, the budget ran out first, and there may be an answer.
 pub type Outcome<T> = found(T) | impossible | gave_up
@@ -79,7 +79,7 @@ pub fn Problem.may_be_solvable(self) -> Bool {
   program.solve(bounds, program.first_basis(), edit pivots) is not :infeasible
 }
 
-data Answer { amounts: List<Int>, cost: Int }
+pub data Answer { amounts: List<Int>, cost: Int }
 
 pub fn Problem.allows(self, amounts: [Int]) -> Bool {
   claim if result { are_in_stock(amounts, @stocks) }
@@ -113,7 +113,7 @@ fn Problem.cheapest_single_source(self) -> Answer? {
 // Returns a problem with the same answers and smaller numbers, or none if it plainly has no answer.
 // Dividing a limit by its weights' common factor rounds its ends inward, which the search might
 // take forever to learn. For example, harvests only differ by whole years.
-fn Problem.reduced(self) -> Problem? {
+pub fn Problem.reduced(self) -> Problem? {
   claim if result is some(problem) { problem.stocks == @stocks }
 
   if @stocks.sum() < @total { return none }
@@ -141,7 +141,7 @@ fn in_steps(numbers: [Int]) -> Steps {
   Steps { base, size, counts: numbers.map(number => (number - base) / size) }
 }
 
-fn Problem.without_rounding(self) -> Program {
+pub fn Problem.without_rounding(self) -> Program {
   volume = Limit { weights: List.filled(@stocks.size, 1), low: @total, high: @total }
   Program { costs: @costs.map(cost => F64(cost)), rows: ([volume] + @limits).map(scaled_row) }
 }
@@ -204,13 +204,16 @@ fn branches(node: Node, bounds: [Interval], vertex: Vertex) -> List<Node> {
   source = chosen else return []
   Interval { low, high } = bounds[source]
   split = vertex.values[source].floor().clamp(low, high - 1.0)
-  least_cost = max(node.least_cost, whole((vertex.cost - cost_error).ceil()))
+  least_cost = max(node.least_cost, least_cost_at(vertex))
   [Interval { low, high: split }, Interval { low: split + 1.0, high }].map(half => {
     var narrowed = copy node.narrowed
     narrowed[source] = half
     Node { least_cost, depth: node.depth + 1, narrowed, basis: vertex.basis }
   })
 }
+
+// No whole amounts inside the vertex's bounds cost less than this.
+pub fn least_cost_at(vertex: Vertex) -> Int { whole((vertex.cost - cost_error).ceil()) }
 
 // Rounds down, and then gives what's left to the amounts that lost the most.
 fn round_to_total(values: [F64], total: Int) -> List<Int> {
@@ -225,7 +228,7 @@ fn round_to_total(values: [F64], total: Int) -> List<Int> {
   amounts
 }
 
-fn interval(low: Int, high: Int) -> Interval { Interval { low: F64(low), high: F64(high) } }
+pub fn interval(low: Int, high: Int) -> Interval { Interval { low: F64(low), high: F64(high) } }
 
 fn whole(value: F64) -> Int { value.to_int() else panic("a vertex is inside its bounds") }
 
