@@ -2,7 +2,8 @@
 import ./oil { Property }
 import ./recipe { Draw, Draws, Recipe }
 import ./search { Budget, Goal, Limit, Outcome, Problem }
-import ./target { Target, Volume }
+import ./selecting { Selection }
+import ./target { Range, Target, Volume }
 
 // The free oil, as the most that could be drawn from each tank.
 pub type Stock = Draws
@@ -18,11 +19,18 @@ pub spec fn fits(recipe: Recipe, stock: [Draw]) -> Bool {
 
 const pivots_per_recipe = 50_000
 const moves_per_recipe = 3_000_000
+const cells_per_recipe = 30_000_000
+
+const full_budget = Budget {
+  pivots: pivots_per_recipe,
+  moves: moves_per_recipe,
+  cells: cells_per_recipe,
+}
 
 pub fn cheapest(stock: Stock, target: Target) -> Outcome<Recipe> {
   claim if result is :found(recipe) { recipe.target == target and fits(recipe, stock) }
 
-  var budget = Budget { pivots: pivots_per_recipe, moves: moves_per_recipe }
+  var budget = full_budget
   find(stock, target, :cheapest, edit budget)
 }
 
@@ -30,12 +38,63 @@ pub fn find(stock: Stock, target: Target, goal: Goal, edit budget: Budget) -> Ou
   require stock.all(free => free.suits(target))
   claim if result is :found(recipe) { recipe.target == target and fits(recipe, stock) }
 
-  match problem_for(stock, target).solve(goal, edit budget) {
+  match selection_for(stock, target).solve(goal, edit budget) {
     :found(amounts) => {
       :found(Recipe.of(target, draws_of(stock, amounts)) else panic("the search tests its answers"))
     }
     :impossible => :impossible
     :gave_up => :gave_up
+  }
+}
+
+// Returns a recipe for the largest volume that's found, up to the target's, whatever it costs.
+//
+// What's missing from the target's volume is one more source, and the only one with a cost. Against
+// each end of a range it counts as oil that's right at that end, so it never helps or hurts.
+pub fn largest(stock: Stock, target: Target) -> Recipe? {
+  require stock.all(free => free.suits(target))
+  claim if result is some(recipe) { fits(recipe, stock) and recipe.target.relaxes(target) }
+
+  total = target.liters
+  var limits = List<Limit>()
+  for property in Property.all {
+    Range { min: least, max: most } = target.range(property)
+    if least is some(level) {
+      weights = levels(stock, property) + [level.units]
+      limits.push(Limit { weights, low: level.units * total, high: oil.max_level.units * total })
+    }
+
+    if most is some(level) {
+      weights = levels(stock, property) + [level.units]
+      limits.push(Limit { weights, low: 0, high: level.units * total })
+    }
+  }
+
+  real = selection_for(stock, target)
+  stocks = real.problem.stocks + [total - target.least_draw()]
+  problem = Problem { total, stocks, costs: List.filled(stock.size, 0) + [1], limits }
+  var budget = full_budget
+  :found(amounts) = Selection { ..real, problem, leasts: real.leasts + [0] }.solve(
+    :cheapest,
+    edit budget,
+  ) else return none
+  smaller = Target { ..target, liters: Volume(total - amounts[stock.size]) }
+  Recipe.of(smaller, draws_of(stock, amounts)) else panic("the search tests its answers")
+}
+
+// The largest volume, up to the target's, that these tanks can give whatever its ranges are.
+pub fn most_liters(stock: Stock, target: Target) -> Int {
+  require stock.all(free => free.suits(target))
+
+  tanks = min(target.most_tanks(), target.liters / target.least_draw())
+  min(target.liters, stock.map(free => Int(free.liters)).sorted().last_items(tanks).sum())
+}
+
+pub fn selection_for(stock: Stock, target: Target) -> Selection {
+  Selection {
+    problem: problem_for(stock, target),
+    leasts: List.filled(stock.size, target.least_draw()),
+    most_used: target.most_tanks(),
   }
 }
 

@@ -584,6 +584,55 @@ fn quote(members: Str) -> List<Text> {
   terms(callback)
 }
 
+test "min_draw makes a draw larger, or leaves its tank out" {
+  with_three_tanks(() => {
+    order = `"liters":100,"acidity":{"max":0.49}`
+    expect quote(order) == [`{liters:100,acidity:{max:0.49}} mild 4, old 96 at 416.00`]
+    for (least, recipe) in [
+      (20, "mild 20, old 80 at 480.00"),
+      (50, "mild 50, old 50 at 600.00"),
+      (51, "mild 100 at 800.00"),
+    ] {
+      expect quote("{order},\"min_draw\":{least}")
+        == [`{liters:100,acidity:{max:0.49},min_draw:` + "{least}} {recipe}"]
+    }
+  })
+}
+
+test "a volume that min_draw rules out gets the largest below it" {
+  with_three_tanks(() => {
+    expect quote(`"liters":110,"min_draw":60`)
+      == ["impossible", `{liters:100,min_draw:60} old 100 at 400.00`]
+  })
+}
+
+test "a recalculation keeps min_draw, and leaves a tank that has less than that" {
+  with_three_tanks(() => {
+    order = a17_for(`"liters":100,"acidity":{"max":0.49},"min_draw":20`)
+    first = only(send("sales", request(1, "blend", order)))
+
+    rival = `{"order":"B-1","target":{"liters":85,"each_tank":{"harvest":{"min":2026}}}}`
+    response = only(answer("export", only(send("export", request(1, "blend", rival))), yes))
+    expect brief(field(response, "result.recipe"))
+      == `{liters:85,each_tank:{harvest:{min:2026.00}}} mild 85 at 680.00`
+
+    [withdrawn, again] = send("sales", "") else panic("there was no new offer")
+    expect field(withdrawn, "params.callback") == field(first, "id")
+    expect terms(again)
+      == ["impossible", `{liters:100,acidity:{max:0.50},min_draw:20} old 100 at 400.00`]
+  })
+}
+
+test "max_tanks gets the cheapest recipe from that many tanks" {
+  with_three_tanks(() => {
+    order = `"liters":100,"acidity":{"max":0.5},"fruitiness":{"min":3.5}`
+    ranges = `liters:100,acidity:{max:0.50},fruitiness:{min:3.50}`
+    expect quote(order) == ["\{{ranges}} mild 30, sharp 30, old 40 at 550.00"]
+    expect quote(order + `,"max_tanks":2`)
+      == ["\{{ranges},max_tanks:2} mild 50, sharp 50 at 650.00"]
+  })
+}
+
 test "each_tank keeps out oil that the averages would let in, and never gives way" {
   with_three_tanks(() => {
     order = `"liters":100,"acidity":{"max":0.35},"harvest":{"min":2025}`
@@ -605,7 +654,7 @@ test "each_tank keeps out oil that the averages would let in, and never gives wa
 }
 
 test "an order that no tank qualifies for gets error 13, unless another error comes first" {
-  members = `"liters":100,"each_tank":{"harvest":{"min":2027}}`
+  members = each(`"liters":100,"each_tank":{"harvest":{"min":2027}}`, `"liters":200,"min_draw":101`)
   with_three_tanks(() => {
     order = a17_for(members)
     expect field(only(send("sales", request(1, "blend", order))), "error")
@@ -629,6 +678,15 @@ test "an order that no tank qualifies for gets error 13, unless another error co
 test "a senseless limit on the draws is refused" {
   with_three_tanks(() => {
     for limit in [
+      `"min_draw":0`,
+      `"min_draw":1.5`,
+      `"min_draw":101`,
+      `"min_draw":"20"`,
+      `"min_draw":null`,
+      `"max_tanks":0`,
+      `"max_tanks":201`,
+      `"max_tanks":2.5`,
+      `"max_tanks":null`,
       `"each_tank":{"cost":{"max":5}}`,
       `"each_tank":{"acidity":{"min":0.5,"max":0.4}}`,
       `"each_tank":{"acidity":{"max":0.305}}`,
@@ -639,6 +697,9 @@ test "a senseless limit on the draws is refused" {
     ] {
       expect call("sales", "blend", a17_for(`"liters":100,` + limit)) == "error -32602"
     }
+
+    expect quote(`"liters":100,"min_draw":100,"max_tanks":200,"each_tank":{}`)
+      == [`{liters:100,min_draw:100,max_tanks:200,each_tank:{}} old 100 at 400.00`]
   })
 }
 

@@ -51,8 +51,9 @@ pub fn Offer.plan(stock: Stock, wanted: Target) -> Offer? {
 fn alternatives_to(stock: Stock, wanted: Target) -> List<Recipe> {
   claim every recipe in result { fits(recipe, stock) and recipe.target.relaxes(wanted) }
 
-  // If there's too little oil for any range to help, both the volume and the ranges give way.
-  liters = Volume.of(min(wanted.liters, stock.sum(free => free.liters))) else return []
+  // If no range can help, given the free oil and the limits, both the volume and the ranges give
+  // way.
+  liters = Volume.of(blending.most_liters(stock, wanted)) else return []
   var alternatives = List<Recipe>()
   if relaxing.smaller_volume(stock, wanted) is some(recipe) { alternatives.push(recipe) }
   for recipe in relaxing.looser_ranges(stock, Target { ..wanted, liters }) {

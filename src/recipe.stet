@@ -13,8 +13,8 @@ pub type Draws = List<Draw> where it.size <= oil.max_tanks
 pub type Recipe { pub readonly target: Target, pub readonly draws: Draws }
   // **Recipes** add up to their target's volume, and are inside all of its ranges.
   claim meets(@draws, @target)
-  // **Draws** are all inside the target's limits on them.
-  claim every draw in @draws { is_allowed(draw, @target) }
+  // **Draws** are inside the target's `min_draw`, `max_tanks` and `each_tank`.
+  claim keeps_limits(@draws, @target)
   // Each draw is from a different tank, so they can be checked against the tanks one at a time.
   claim names_no_tank_twice(@draws)
 
@@ -47,17 +47,23 @@ spec fn meets(draws: [Draw], target: Target) -> Bool {
 
 // Whether a target allows this draw. For all of a tank's free oil, it's whether the tank qualifies.
 pub spec fn is_allowed(draw: Draw, target: Target) -> Bool {
-  if target.each_tank is some(ranges) {
-    averages_within(draw.oil.acidity.units, 1, ranges.acidity)
-      and averages_within(draw.oil.fruitiness.units, 1, ranges.fruitiness)
-      and averages_within(draw.oil.harvest.units, 1, ranges.harvest)
-  }
+  (if target.min_draw is some(least) { draw.liters >= least } else { true })
+    and if target.each_tank is some(ranges) {
+      averages_within(draw.oil.acidity.units, 1, ranges.acidity)
+        and averages_within(draw.oil.fruitiness.units, 1, ranges.fruitiness)
+        and averages_within(draw.oil.harvest.units, 1, ranges.harvest)
+    }
+}
+
+spec fn keeps_limits(draws: [Draw], target: Target) -> Bool {
+  (if target.max_tanks is some(most) { draws.size <= most } else { true })
+    and every draw in draws { is_allowed(draw, target) }
 }
 
 pub fn Draw.suits(self, target: Target) -> Bool {
   claim result == is_allowed(self, target)
 
-  target.admits(@oil)
+  @liters >= target.least_draw() and target.admits(@oil)
 }
 
 pub spec fn names_no_tank_twice(draws: [Draw]) -> Bool {
@@ -80,13 +86,11 @@ spec fn averages_within(total: Int, liters: Int, range: Range) -> Bool {
 
 pub fn Recipe.of(target: Target, draws: Draws) -> Recipe? {
   claim (result is not none)
-    == (meets(draws, target)
-      and names_no_tank_twice(draws)
-      and every draw in draws { is_allowed(draw, target) })
+    == (meets(draws, target) and keeps_limits(draws, target) and names_no_tank_twice(draws))
   claim if result is some(recipe) { recipe.target == target and recipe.draws == draws }
 
   if repeats_a_tank(draws) or draws.sum(draw => draw.liters) != target.liters { return none }
-  if not draws.all(draw => draw.suits(target)) { return none }
+  if draws.size > target.most_tanks() or not draws.all(draw => draw.suits(target)) { return none }
   for property in Property.all {
     range = target.range(property)
     total = weighted_total(draws, property)

@@ -54,3 +54,10 @@ test "every tank has to be inside each_tank, ends included, whatever the average
   )
   expect Recipe.of(Target { liters: 100, each_tank }, mix(99, 1)) is none
 }
+
+test "every draw has to be at least min_draw, and there can't be more than max_tanks" {
+  target = Target { liters: 100, min_draw: 20, max_tanks: 2 }
+  expect Recipe.of(target, mix(80, 20)) is not none
+  expect Recipe.of(target, each(mix(81, 19), mix(19, 81))) is none
+  expect Recipe.of(Target { ..target, max_tanks: 1 }, mix(80, 20)) is none
+}

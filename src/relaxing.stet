@@ -8,6 +8,7 @@ import ./target { Range, Target, Volume }
 // A probe only asks whether a target has any recipe. There are many, so each gets less work.
 const pivots_per_probe = 4_000
 const moves_per_probe = 300_000
+const cells_per_probe = 2_000_000
 const pivots_for_volume = 100_000
 const pivots_to_set_up = 10  // the work in a probe that needs no pivots
 
@@ -16,6 +17,14 @@ const pivots_to_set_up = 10  // the work in a probe that needs no pivots
 // Returns a cheap recipe for the largest smaller volume that was found to meet the same ranges.
 pub fn smaller_volume(stock: Stock, wanted: Target) -> Recipe? {
   claim if result is some(recipe) { fits(recipe, stock) and recipe.target.relaxes(wanted) }
+
+  // With limits on the draws, the answer can be too far below the fractional one to step down to.
+  if blending.selection_for(stock, wanted).is_restrictive() {
+    if wanted.liters == wanted.least_draw() { return none }
+    liters =
+      try Volume.of(blending.most_liters(stock, Target { ..wanted, liters: wanted.liters - 1 }))
+    return cheapened(stock, try blending.largest(stock, Target { ..wanted, liters }))
+  }
 
   // Whole liters may need a certain multiple, as 1 part in 3 does, so this can't bisect.
   var liters: Int = largest_fractional_volume(stock, wanted), stride = 1, pivots = 0
@@ -120,7 +129,7 @@ fn fitted(recipe: Recipe, wanted: Target) -> Recipe {
 
 // Adds its work to `pivots`.
 fn probe(stock: Stock, target: Target, edit pivots: Int) -> Outcome<Recipe> {
-  var budget = Budget { pivots: pivots_per_probe, moves: moves_per_probe }
+  var budget = Budget { pivots: pivots_per_probe, moves: moves_per_probe, cells: cells_per_probe }
   outcome = blending.find(stock, target, :any_answer, edit budget)
   pivots += pivots_to_set_up + pivots_per_probe - budget.pivots
   outcome

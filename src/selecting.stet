@@ -133,11 +133,12 @@ fn Tree.grow(edit self) {
   @consider(selection.largest_first())
 
   reaches = problem.limits.map(limit => (limit.weights.max() else 0) * problem.total)
+  smallest_least = selection.leasts.filter(least => least > 0).min() else 1
   var program = problem.without_rounding(), open = Heap<Node>()
   program.rows.push(simplex.Row { weights: [], allowed: interval(0, 0) })
   var next: Node? = Node {
     statuses: selection.leasts.map(least => if least == 0 { Status.chosen } else { :undecided }),
-    room: selection.most_used,
+    room: min(selection.most_used, problem.total / smallest_least),
     spare: problem.total,
     basis: program.first_basis(),
   }

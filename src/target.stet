@@ -3,6 +3,7 @@ import json { Json }
 import ./oil { Hundredths, Level, Oil, Property }
 
 pub type Volume = Int where 1 <= it <= oil.max_liters
+pub type TankCount = Int where 1 <= it <= oil.max_tanks
 
 // Both ends are included, and an end that's left out is no limit.
 pub data Range { min: Level? = none, max: Level? = none }
@@ -27,10 +28,16 @@ pub data Target {
   fruitiness: Range = Range {},
   harvest: Range = Range {},
   cost: Range = Range {},
+  min_draw: Volume? = none,
+  max_tanks: TankCount? = none,
   each_tank: EachTank? = none,
-}
+} where (min_draw else 1) <= liters, "has a min_draw that's above its liters"
 
 pub Target is Json { null_is_none = false }
+
+pub fn Target.least_draw(self) -> Volume { @min_draw else 1 }
+
+pub fn Target.most_tanks(self) -> TankCount { @max_tanks else oil.max_tanks }
 
 // Whether a recipe may draw on this oil.
 pub fn Target.admits(self, contents: Oil) -> Bool {
@@ -80,6 +87,8 @@ pub spec fn Target.relaxes(self, wanted: Target) -> Bool {
     and @fruitiness.covers(wanted.fruitiness)
     and @harvest.covers(wanted.harvest)
     and @cost.covers(wanted.cost)
+    and @min_draw == wanted.min_draw
+    and @max_tanks == wanted.max_tanks
     and @each_tank == wanted.each_tank
 }
 
