@@ -623,13 +623,76 @@ test "a recalculation keeps min_draw, and leaves a tank that has less than that"
   })
 }
 
-test "max_tanks gets the cheapest recipe from that many tanks" {
+test "max_tanks gets the cheapest recipe from that many tanks, and is the last to give way" {
   with_three_tanks(() => {
     order = `"liters":100,"acidity":{"max":0.5},"fruitiness":{"min":3.5}`
     ranges = `liters:100,acidity:{max:0.50},fruitiness:{min:3.50}`
     expect quote(order) == ["\{{ranges}} mild 30, sharp 30, old 40 at 550.00"]
     expect quote(order + `,"max_tanks":2`)
       == ["\{{ranges},max_tanks:2} mild 50, sharp 50 at 650.00"]
+    expect quote(order + `,"max_tanks":1`) == [
+      "impossible",
+      `{liters:100,acidity:{max:0.80},fruitiness:{min:3.50},max_tanks:1} sharp 100 at 500.00`,
+      `{liters:100,acidity:{max:0.50},fruitiness:{min:3.00},max_tanks:1} mild 100 at 800.00`,
+      "\{{ranges},max_tanks:2} mild 50, sharp 50 at 650.00",
+    ]
+  })
+}
+
+test "choosing more tanks is a relaxation, and an order's limits are saved with it" {
+  with_three_tanks(() => {
+    order = a17_for(`"liters":250,"max_tanks":2`)
+    callback = only(send("sales", request(1, "blend", order)))
+    raised = `{liters:250,max_tanks:3} mild 50, sharp 100, old 100 at 1300.00`
+    expect terms(callback)
+      == ["impossible", `{liters:200,max_tanks:2} sharp 100, old 100 at 900.00`, raised]
+
+    reservation = field(only(answer("sales", callback, `{"choice":1}`)), "result")
+    expect field(reservation, "is_relaxed") == "true"
+    expect brief(field(reservation, "recipe")) == raised
+
+    kill()
+    start([])
+    expect call("after", "blend", order) == reservation
+    for limits in [
+      `,"max_tanks":3`,
+      "",
+      `,"max_tanks":2,"min_draw":1`,
+      `,"max_tanks":2,"each_tank":{}`,
+    ] {
+      expect call("after", "blend", a17_for(`"liters":250` + limits)) == "error 6"
+    }
+  })
+}
+
+test "min_draw and each_tank are saved too" {
+  with_three_tanks(() => {
+    order = a17_for(`"liters":50,"min_draw":20,"each_tank":{"harvest":{"min":2025}}`)
+    reservation = field(buy("sales", request(1, "blend", order)), "result")
+    power_loss()
+    start([])
+    expect call("after", "blend", order) == reservation
+    expect brief(field(reservation, "recipe"))
+      == `{liters:50,min_draw:20,each_tank:{harvest:{min:2025.00}}} sharp 50 at 250.00`
+    for other in [order.replace(":20,", ":21,"), order.replace("2025", "2024")] {
+      expect call("after", "blend", other) == "error 6"
+    }
+  })
+}
+
+test "when three clients race for two tanks, nobody gets a draw from what's left in them" {
+  with_two_tanks(() => {
+    responses = simulate(only: [], () => {
+      tasks.map_index(3, i => {
+        params = a17_for(`"liters":70,"min_draw":40`).replace("A-17", "order{i}")
+        buy("client{i}", request(1, "blend", params))
+      })
+    })
+
+    expect responses.map(line => field(line, "result.recipe.total_cost")).sorted()
+      == ["", "350.00", "560.00"]
+    expect responses.count(line => field(line, "error.code") == "13") == 1
+    expect reserved() == "70 and 70"
   })
 }
 

@@ -14,12 +14,17 @@ pub type Terms = as_ordered(Recipe) | relaxed(reason: Shortfall, alternatives: L
 pub type Offer { pub readonly wanted: Target, pub readonly terms: Terms }
   // A recipe that's offered as ordered is for exactly the order's volume and ranges.
   claim if @terms is :as_ordered(recipe) { recipe.target == @wanted }
-  // **Alternatives** differ from the order, but never by more liters or a narrower range.
+  // **Alternatives** differ from the order, but never by more liters or a narrower range. One that
+  // changes a limit on the draws only raises `max_tanks`.
   claim if @terms is :relaxed(_, alternatives) {
     not alternatives.is_empty() and every recipe in alternatives {
-      recipe.target != @wanted and recipe.target.relaxes(@wanted)
+      recipe.target != @wanted and is_alternative(recipe.target, @wanted)
     }
   }
+
+spec fn is_alternative(offered: Target, wanted: Target) -> Bool {
+  offered.relaxes(wanted) or offered.only_adds_tanks(wanted)
+}
 
 // Returns none if no tank qualifies.
 pub fn Offer.plan(stock: Stock, wanted: Target) -> Offer? {
@@ -40,7 +45,7 @@ pub fn Offer.plan(stock: Stock, wanted: Target) -> Offer? {
   alternatives = alternatives_to(qualifying, wanted)
   if alternatives.is_empty() { return none }
 
-  // The search for looser ranges can come across a recipe that the first search gave up on.
+  // The search for alternatives can come across a recipe that the first search gave up on.
   for recipe in alternatives {
     if recipe.target == wanted { return Offer { wanted, terms: :as_ordered(recipe) } }
   }
@@ -49,7 +54,9 @@ pub fn Offer.plan(stock: Stock, wanted: Target) -> Offer? {
 }
 
 fn alternatives_to(stock: Stock, wanted: Target) -> List<Recipe> {
-  claim every recipe in result { fits(recipe, stock) and recipe.target.relaxes(wanted) }
+  claim every recipe in result {
+    fits(recipe, stock) and is_alternative(recipe.target, wanted)
+  }
 
   // If no range can help, given the free oil and the limits, both the volume and the ranges give
   // way.
@@ -60,6 +67,7 @@ fn alternatives_to(stock: Stock, wanted: Target) -> List<Recipe> {
     if alternatives.all(other => other.target != recipe.target) { alternatives.push(recipe) }
   }
 
+  if relaxing.more_tanks(stock, wanted) is some(recipe) { alternatives.push(recipe) }
   alternatives
 }
 

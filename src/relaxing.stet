@@ -3,7 +3,7 @@ import ./blending { fits, Stock }
 import ./oil { Hundredths, Level, Property }
 import ./recipe { Recipe }
 import ./search { Budget, Outcome }
-import ./target { Range, Target, Volume }
+import ./target { Range, TankCount, Target, Volume }
 
 // A probe only asks whether a target has any recipe. There are many, so each gets less work.
 const pivots_per_probe = 4_000
@@ -123,6 +123,44 @@ fn fitted(recipe: Recipe, wanted: Target) -> Recipe {
   }
 
   Recipe.of(target, recipe.draws) else panic("each range was stretched to hold the recipe")
+}
+
+// ## More tanks
+
+// Returns a cheap recipe for the order with the lowest `max_tanks` that was found to be enough.
+pub fn more_tanks(stock: Stock, wanted: Target) -> Recipe? {
+  claim if result is some(recipe) {
+    fits(recipe, stock) and (recipe.target == wanted or recipe.target.only_adds_tanks(wanted))
+  }
+
+  if wanted.most_tanks() >= stock.size { return none }
+  :found(first) = blending.cheapest(stock, Target { ..wanted, max_tanks: none }) else return none
+
+  var best = first, too_few: Int = wanted.most_tanks(), pivots = 0
+  while best.draws.size - too_few > 1 {
+    tanks = TankCount((too_few + best.draws.size) / 2)
+    match probe(stock, Target { ..wanted, max_tanks: tanks }, edit pivots) {
+      :found(recipe) => best = recipe
+      :impossible | :gave_up => too_few = tanks
+    }
+  }
+
+  counted(cheapened(stock, counted(best, wanted)), wanted)
+}
+
+// The same draws, for a target that raises `max_tanks` only as far as they need.
+fn counted(recipe: Recipe, wanted: Target) -> Recipe {
+  claim result.draws == recipe.draws
+  claim result.target == wanted or result.target.only_adds_tanks(wanted)
+
+  tanks = recipe.draws.size
+  target = if tanks > wanted.most_tanks() {
+    Target { ..wanted, max_tanks: TankCount(tanks) }
+  } else {
+    wanted
+  }
+
+  Recipe.of(target, recipe.draws) else panic("only the number of tanks was in the way")
 }
 
 // ## Searches

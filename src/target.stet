@@ -92,6 +92,14 @@ pub spec fn Target.relaxes(self, wanted: Target) -> Bool {
     and @each_tank == wanted.each_tank
 }
 
+// Whether this is `wanted` with a higher `max_tanks`, and no other change.
+pub spec fn Target.only_adds_tanks(self, wanted: Target) -> Bool {
+  @max_tanks is some(raised)
+    and wanted.max_tanks is some(allowed)
+    and raised > allowed
+    and self == Target { ..wanted, max_tanks: raised }
+}
+
 spec fn Range.covers(self, other: Range) -> Bool {
   @low() <= other.low() and other.high() <= @high()
 }
