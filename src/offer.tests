@@ -1,8 +1,8 @@
 import random
-import ./oil { Hundredths, Oil }
+import ./oil { Hundredths, Oil, Property }
 import ./recipe { Draw }
 import ./samples { in_three_tanks_each, mix, random_stock, summary }
-import ./target { Range }
+import ./target { EachTank, Range }
 
 const low_acidity = Target { liters: 100, acidity: Range { max: 0.40 } }
 
@@ -118,4 +118,170 @@ test "sharing each oil among several tanks changes no offer's targets or costs" 
   }
 
   expect quote(offer_from(shared_out, wanted)) == quote(offer_from(lots, wanted))
+}
+
+// ## Limits on the draws, against trying every mix
+
+// The model uses none of the planner's code. A mix is the draws from the tanks that it uses.
+type Mix = List<Draw>
+
+fn volume(draws: [Draw]) -> Int { draws.sum(draw => draw.liters) }
+
+fn total(draws: [Draw], property: Property) -> Int {
+  draws.sum(draw => draw.liters * draw.oil.level(property).units)
+}
+
+// How many hundredths the range has to widen by to hold the draws' average.
+fn excess(draws: [Draw], property: Property, range: Range) -> Int {
+  (sum, liters) = (total(draws, property), volume(draws))
+  below = range.min.map(least => (least.units * liters - sum).ceil_div(liters)) else 0
+  above = range.max.map(most => (sum - most.units * liters).ceil_div(liters)) else 0
+  max(max(below, above), 0)
+}
+
+// Every mix that `min_draw` and `each_tank` allow, up to the ordered volume.
+fn every_mix(stock: Stock, wanted: Target) -> List<Mix> {
+  ranges = wanted.each_tank else EachTank {}
+  var mixes: List<Mix> = [[]]
+  for free in stock {
+    outside = excess([free], :acidity, ranges.acidity)
+      + excess([free], :fruitiness, ranges.fruitiness)
+      + excess([free], :harvest, ranges.harvest)
+    if outside > 0 { continue }
+    for earlier in copy mixes {
+      for liters in (wanted.min_draw else 1)..=min(free.liters, wanted.liters - volume(earlier)) {
+        mixes.push(earlier + [Draw { ..free, liters }])
+      }
+    }
+  }
+
+  mixes.filter(draws => not draws.is_empty())
+}
+
+fn misses(draws: [Draw], target: Target) -> List<Property> {
+  Property.all.filter(property => excess(draws, property, target.range(property)) > 0)
+}
+
+fn least_cost(mixes: [Mix], target: Target) -> Int? {
+  mixes
+    .filter(draws => volume(draws) == target.liters and draws.size <= (target.max_tanks else 200))
+    .filter(draws => misses(draws, target).is_empty())
+    .map(draws => total(draws, :cost))
+    .min()
+}
+
+// An alternative's liters and `max_tanks`, and the first range that it widens, and by how much.
+data Outline { liters: Int, max_tanks: Int?, widened: (Property, Int)? = none }
+
+fn outline(recipe: Recipe, wanted: Target) -> Outline {
+  var widened: (Property, Int)? = none
+  for property in Property.all.reversed() {
+    (asked, offered) = (wanted.range(property), recipe.target.range(property))
+    by = max(asked.low() - offered.low(), offered.high() - asked.high()).units
+    if by > 0 { widened = (property, by) }
+  }
+
+  Outline {
+    liters: recipe.target.liters,
+    max_tanks: recipe.target.max_tanks.map(n => Int(n)),
+    widened,
+  }
+}
+
+fn expected_outlines(mixes: [Mix], wanted: Target) -> List<Outline> {
+  max_tanks = wanted.max_tanks.map(n => Int(n))
+  allowed = mixes.filter(draws => draws.size <= (max_tanks else 200))
+  var outlines = List<Outline>()
+  in_range = allowed.filter(draws => misses(draws, wanted).is_empty())
+  if in_range.map(draws => volume(draws)).max() is some(liters) {
+    outlines.push(Outline { liters, max_tanks })
+  }
+
+  liters = allowed.map(draws => volume(draws)).max() else panic("a tank qualifies")
+  fullest = allowed.filter(draws => volume(draws) == liters)
+  if not in_range.any(draws => volume(draws) == liters) {
+    singles = Property.all.filter_map(property => {
+      enough = fullest.filter(draws => misses(draws, wanted) == [property])
+      (property, try enough.map(draws => excess(draws, property, wanted.range(property))).min())
+    })
+
+    for widened in singles { outlines.push(Outline { liters, max_tanks, widened }) }
+    if singles.is_empty() {
+      excesses =
+        fullest.map(draws => Property.all.map(each => excess(draws, each, wanted.range(each))))
+      closest = excesses.min() else panic("that volume has a mix")
+      first = closest.find_where(by => by > 0) else panic("it misses a range")
+      outlines.push(Outline { liters, max_tanks, widened: (Property.all[first], closest[first]) })
+    }
+  }
+
+  as_sent =
+    mixes.filter(draws => volume(draws) == wanted.liters and misses(draws, wanted).is_empty())
+  if as_sent.map(draws => Int(draws.size)).min() is some(fewest) {
+    outlines.push(Outline { liters: wanted.liters, max_tanks: fewest })
+  }
+
+  outlines
+}
+
+fn some_range(edit rng: random.Rng, least: Int, spread: Size) -> Range {
+  low = Hundredths.units(least + rng.below(spread))
+  match rng.below(6) {
+    0 => Range { min: low }
+    1 => Range { max: low }
+    2 => Range { min: low, max: low + Hundredths.units(rng.below(spread / 2)) }
+    else => Range {}
+  }
+}
+
+fn limited_target(edit rng: random.Rng) -> Target {
+  liters = 1 + rng.below(18)
+  var target = Target {
+    liters,
+    acidity: some_range(edit rng, 25, 55),
+    fruitiness: some_range(edit rng, 250, 400),
+    harvest: some_range(edit rng, 202_400, 200),
+    cost: some_range(edit rng, 550, 250),
+  }
+
+  if rng.below(3) > 0 { target.min_draw = 1 + rng.below(min(liters, 5)) }
+  if rng.below(3) > 0 { target.max_tanks = 1 + rng.below(3) }
+  if rng.below(3) == 0 {
+    target.each_tank = EachTank {
+      acidity: some_range(edit rng, 25, 55),
+      fruitiness: some_range(edit rng, 250, 400),
+      harvest: some_range(edit rng, 202_400, 200),
+    }
+  }
+
+  target
+}
+
+fn expect_the_best_offer(stock: Stock, wanted: Target) {
+  mixes = every_mix(stock, wanted)
+  planned = Offer.plan(stock, wanted)
+  expect (planned is none) == mixes.is_empty()
+  offer = planned else return
+
+  for recipe in offer.recipes() {
+    expect mixes.has(recipe.draws)
+    expect total(recipe.draws, :cost) == least_cost(mixes, recipe.target)
+    expect recipe.target.min_draw == wanted.min_draw and recipe.target.each_tank == wanted.each_tank
+  }
+
+  if least_cost(mixes, wanted) is not none {
+    expect offer.terms is :as_ordered(_)
+  } else {
+    expect offer.terms is :relaxed(:impossible, _)
+    expect offer.recipes().map(recipe => outline(recipe, wanted))
+      == expected_outlines(mixes, wanted)
+  }
+}
+
+test "a small order with limits gets the very offer that trying every mix finds" (seed: u64) {
+  var rng = random.new(seed)
+  for _ in 0..5 {
+    stock = random_stock(edit rng, 1 + rng.below(5), 7)
+    expect_the_best_offer(stock, limited_target(edit rng))
+  }
 }
