@@ -5,7 +5,8 @@ import ./search { Budget, Goal, Limit, Outcome, Problem }
 import ./selecting { Selection }
 import ./target { Range, Target, Volume }
 
-// The free oil, as the most that could be drawn from each tank.
+// The free oil, as the most that could be drawn from each tank. A search has to be given only
+// the tanks that qualify for its target.
 pub type Stock = Draws
 
 // Whether each of a recipe's draws is of a tank's free oil, and no more than there is.
@@ -19,7 +20,7 @@ pub spec fn fits(recipe: Recipe, stock: [Draw]) -> Bool {
 
 const pivots_per_recipe = 50_000
 const moves_per_recipe = 3_000_000
-const cells_per_recipe = 30_000_000
+const cells_per_recipe = 20_000_000
 
 const full_budget = Budget {
   pivots: pivots_per_recipe,
@@ -35,7 +36,6 @@ pub fn cheapest(stock: Stock, target: Target) -> Outcome<Recipe> {
 }
 
 pub fn find(stock: Stock, target: Target, goal: Goal, edit budget: Budget) -> Outcome<Recipe> {
-  require stock.all(free => free.suits(target))
   claim if result is :found(recipe) { recipe.target == target and fits(recipe, stock) }
 
   match selection_for(stock, target).solve(goal, edit budget) {
@@ -52,7 +52,6 @@ pub fn find(stock: Stock, target: Target, goal: Goal, edit budget: Budget) -> Ou
 // What's missing from the target's volume is one more source, and the only one with a cost. Against
 // each end of a range it counts as oil that's right at that end, so it never helps or hurts.
 pub fn largest(stock: Stock, target: Target) -> Recipe? {
-  require stock.all(free => free.suits(target))
   claim if result is some(recipe) { fits(recipe, stock) and recipe.target.relaxes(target) }
 
   total = target.liters
@@ -84,8 +83,6 @@ pub fn largest(stock: Stock, target: Target) -> Recipe? {
 
 // The largest volume, up to the target's, that these tanks can give whatever its ranges are.
 pub fn most_liters(stock: Stock, target: Target) -> Int {
-  require stock.all(free => free.suits(target))
-
   tanks = min(target.most_tanks(), target.liters / target.least_draw())
   min(target.liters, stock.map(free => Int(free.liters)).sorted().last_items(tanks).sum())
 }

@@ -8,7 +8,7 @@ import ./target { Range, TankCount, Target, Volume }
 // A probe only asks whether a target has any recipe. There are many, so each gets less work.
 const pivots_per_probe = 4_000
 const moves_per_probe = 300_000
-const cells_per_probe = 2_000_000
+const cells_per_probe = 1_000_000
 const pivots_for_volume = 100_000
 const pivots_to_set_up = 10  // the work in a probe that needs no pivots
 

@@ -94,17 +94,31 @@ def check_recipe(tanks, recipe):
     for name in PROPERTIES:
         for level in [average(tanks, draws, name), recipe["blend"][name]]:
             assert target[name].get("min", level) <= level <= target[name].get("max", level), recipe
+    assert len(draws) <= target.get("max_tanks", MAX_TANKS), recipe
+    assert all(qualifies(draw["liters"], tanks[draw["tank"]]["oil"], target) for draw in draws), recipe
+
+
+def qualifies(liters, oil, target):
+    return liters >= target.get("min_draw", 1) and all(
+        ends.get("min", oil[name]) <= oil[name] <= ends.get("max", oil[name])
+        for name, ends in target.get("each_tank", {}).items()
+    )
 
 
 def offered_recipes(tanks, wanted, callback):
     """Checks a callback's recipes, and returns them."""
     wanted = {**{name: {} for name in PROPERTIES}, **wanted}
+    if "each_tank" in wanted:
+        wanted["each_tank"] = {**{name: {} for name in PROPERTIES[:3]}, **wanted["each_tank"]}
     is_relaxed = callback["method"] == "relax"
     recipes = callback["params"]["alternatives"] if is_relaxed else [callback["params"]["recipe"]]
     for recipe in recipes:
         check_recipe(tanks, recipe)
         assert (recipe["target"] != wanted) == is_relaxed
         assert recipe["target"]["liters"] <= wanted["liters"]
+        assert all(recipe["target"].get(limit) == wanted.get(limit) for limit in ["min_draw", "each_tank"])
+        if recipe["target"].get("max_tanks") != wanted.get("max_tanks"):
+            assert recipe is recipes[-1] and recipe["target"] == {**wanted, "max_tanks": len(recipe["draws"])}
     return recipes
 
 
@@ -289,14 +303,15 @@ def repeat_racing_its_pour_reserves_nothing():
             assert [(tank["liters"], tank["reserved"]) for tank in client.call("tanks")] == [(600, 0)]
 
 
-for check in [
-    competing_buyers_empty_the_cellar,
-    largest_numbers_hide_no_recipe,
-    hardest_orders_get_an_offer,
-    widest_recipe_is_kept_and_poured,
-    latest_pours_are_remembered,
-    repeat_racing_its_pour_reserves_nothing,
-]:
-    started = time.monotonic()
-    check()
-    print(f"{check.__name__}: {time.monotonic() - started:.1f} s", flush=True)
+if __name__ == "__main__":
+    for check in [
+        competing_buyers_empty_the_cellar,
+        largest_numbers_hide_no_recipe,
+        hardest_orders_get_an_offer,
+        widest_recipe_is_kept_and_poured,
+        latest_pours_are_remembered,
+        repeat_racing_its_pour_reserves_nothing,
+    ]:
+        started = time.monotonic()
+        check()
+        print(f"{check.__name__}: {time.monotonic() - started:.1f} s", flush=True)
