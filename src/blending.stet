@@ -1,5 +1,5 @@
 // Turns a target and the free oil into a search, and its answer into a checked recipe.
-import ./oil { Property }
+import ./oil { Liters, Property }
 import ./recipe { Draw, Draws, Recipe }
 import ./search { Budget, Goal, Limit, Outcome, Problem }
 import ./selecting { Selection }
@@ -48,11 +48,21 @@ pub fn find(stock: Stock, target: Target, goal: Goal, edit budget: Budget) -> Ou
 }
 
 // Returns a recipe for the largest volume that's found, up to the target's, whatever it costs.
-//
-// What's missing from the target's volume is one more source, and the only one with a cost. Against
-// each end of a range it counts as oil that's right at that end, so it never helps or hurts.
 pub fn largest(stock: Stock, target: Target) -> Recipe? {
   claim if result is some(recipe) { fits(recipe, stock) and recipe.target.relaxes(target) }
+
+  var budget = full_budget
+  :found(amounts) = with_shortage(stock, target).solve(:cheapest, edit budget) else return none
+  shortage = Liters(amounts[stock.size])
+  smaller = Target { ..target, liters: Volume(target.liters - shortage) }
+  Recipe.of(smaller, draws_of(stock, amounts)) else panic("the search tests its answers")
+}
+
+// What's missing from the target's volume is one more source, and the only one with a cost. Against
+// each end of a range it counts as oil that's right at that end, so it never helps or hurts.
+fn with_shortage(stock: Stock, target: Target) -> Selection {
+  claim result.problem.stocks.size == stock.size + 1
+  claim every i, free in stock { result.problem.stocks[i] <= free.liters }
 
   total = target.liters
   var limits = List<Limit>()
@@ -69,16 +79,10 @@ pub fn largest(stock: Stock, target: Target) -> Recipe? {
     }
   }
 
-  real = selection_for(stock, target)
-  stocks = real.problem.stocks + [total - target.least_draw()]
+  tanks = selection_for(stock, target)
+  stocks = tanks.problem.stocks + [total - target.least_draw()]
   problem = Problem { total, stocks, costs: List.filled(stock.size, 0) + [1], limits }
-  var budget = full_budget
-  :found(amounts) = Selection { ..real, problem, leasts: real.leasts + [0] }.solve(
-    :cheapest,
-    edit budget,
-  ) else return none
-  smaller = Target { ..target, liters: Volume(total - amounts[stock.size]) }
-  Recipe.of(smaller, draws_of(stock, amounts)) else panic("the search tests its answers")
+  Selection { ..tanks, problem, leasts: tanks.leasts + [0] }
 }
 
 // The largest volume, up to the target's, that these tanks can give whatever its ranges are.

@@ -1,7 +1,7 @@
 // What a caller is offered for an order, and what their answer agrees to.
 import json { Json }
 import ./blending { fits, Stock }
-import ./recipe { Recipe }
+import ./recipe { is_allowed, Recipe }
 import ./relaxing
 import ./target { Target, Volume }
 
@@ -21,6 +21,14 @@ pub type Offer { pub readonly wanted: Target, pub readonly terms: Terms }
       recipe.target != @wanted and is_alternative(recipe.target, @wanted)
     }
   }
+  // No target is offered twice.
+  claim if @terms is :relaxed(_, alternatives) { has_no_target_twice(alternatives) }
+
+spec fn has_no_target_twice(recipes: [Recipe]) -> Bool {
+  every j in 0..recipes.size {
+    every i in 0..j { recipes[i].target != recipes[j].target }
+  }
+}
 
 spec fn is_alternative(offered: Target, wanted: Target) -> Bool {
   offered.relaxes(wanted) or offered.only_adds_tanks(wanted)
@@ -29,6 +37,7 @@ spec fn is_alternative(offered: Target, wanted: Target) -> Bool {
 // Returns none if no tank qualifies.
 pub fn Offer.plan(stock: Stock, wanted: Target) -> Offer? {
   claim if result is some(offer) { offer.wanted == wanted }
+  claim (result is none) == every free in stock { not is_allowed(free, wanted) }
 
   // **Plans** use only the free oil that they were made from.
   claim if result is some(offer) {
@@ -36,6 +45,7 @@ pub fn Offer.plan(stock: Stock, wanted: Target) -> Offer? {
   }
 
   qualifying: Stock = stock.filter(free => free.suits(wanted))
+  if qualifying.is_empty() { return none }
   reason: Shortfall = match blending.cheapest(qualifying, wanted) {
     :found(recipe) => return Offer { wanted, terms: :as_ordered(recipe) }
     :impossible => :impossible
@@ -43,7 +53,9 @@ pub fn Offer.plan(stock: Stock, wanted: Target) -> Offer? {
   }
 
   alternatives = alternatives_to(qualifying, wanted)
-  if alternatives.is_empty() { return none }
+  if alternatives.is_empty() {
+    panic("with every range dropped, any tank that qualifies will do")
+  }
 
   // The search for alternatives can come across a recipe that the first search gave up on.
   for recipe in alternatives {
@@ -58,16 +70,19 @@ fn alternatives_to(stock: Stock, wanted: Target) -> List<Recipe> {
     fits(recipe, stock) and is_alternative(recipe.target, wanted)
   }
 
+  claim has_no_target_twice(result)
+
   // If no range can help, given the free oil and the limits, both the volume and the ranges give
   // way.
   liters = Volume.of(blending.most_liters(stock, wanted)) else return []
   var alternatives = List<Recipe>()
   if relaxing.smaller_volume(stock, wanted) is some(recipe) { alternatives.push(recipe) }
-  for recipe in relaxing.looser_ranges(stock, Target { ..wanted, liters }) {
+  var others = relaxing.looser_ranges(stock, Target { ..wanted, liters })
+  if relaxing.more_tanks(stock, wanted) is some(recipe) { others.push(recipe) }
+  for recipe in others {
     if alternatives.all(other => other.target != recipe.target) { alternatives.push(recipe) }
   }
 
-  if relaxing.more_tanks(stock, wanted) is some(recipe) { alternatives.push(recipe) }
   alternatives
 }
 
@@ -80,6 +95,13 @@ pub fn Offer.recipes(self) -> List<Recipe> {
   match @terms {
     :as_ordered(recipe) => [recipe]
     :relaxed(_, alternatives) => alternatives
+  }
+}
+
+// **Every offer** can be pumped and labeled as the order asked, whatever else has given way.
+pub proof fn offers_keep_the_orders_limits(offer: Offer) {
+  claim every recipe in offer.recipes() {
+    every draw in recipe.draws { is_allowed(draw, offer.wanted) }
   }
 }
 
@@ -96,6 +118,17 @@ pub fn Offer.accepted_by(self, answer: Answer) -> Accepted? {
     answer is :choose(index)
       and @terms is :relaxed(_, alternatives)
       and alternatives.get(index) == accepted.recipe
+  }
+
+  // **More tanks** than the order allowed take a choice, of an alternative that shows how many.
+  claim if result is some(accepted)
+      and @wanted.max_tanks is some(allowed)
+      and accepted.recipe.draws.size > allowed {
+    answer is :choose(index)
+      and @terms is :relaxed(_, alternatives)
+      and alternatives.get(index) == accepted.recipe
+      and accepted.recipe.target.max_tanks is some(shown)
+      and accepted.recipe.draws.size <= shown
   }
 
   claim if result is some(accepted) { accepted.wanted == @wanted }

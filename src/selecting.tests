@@ -114,3 +114,25 @@ test "sources that are all alike aren't tried in every combination" {
   selection = Selection { problem, leasts: List.filled(size, 5), most_used: 4 }
   expect run(selection, cells: 200_000) is :impossible
 }
+
+// The planted answer empties its sources, pins each limit and has no source to spare.
+test "large numbers never make a planted answer impossible, or a dearer one cheapest" (seed: u64) {
+  var rng = random.new(seed)
+  for _ in 0..10 {
+    stocks = List.filled_by(4 + rng.below(5), _ => 1 + rng.below([3, 3_000_000][rng.below(2)]))
+    planted = List.filled_by(stocks.size, i => if i < 3 { stocks[i] } else { 0 })
+    limits = [10_000, 1_000, 30_000, 1_000_000].map(most => {
+      weights = stocks.map(_ => [0, 1, most - 1, most, rng.below(most)][rng.below(5)])
+      Limit { weights, low: weigh(weights, planted), high: weigh(weights, planted) }
+    })
+
+    costs = stocks.map(_ => rng.below(1_000_000))
+    problem = Problem { total: planted.sum(), stocks, costs, limits }
+    least = planted[..3].min() else panic("three sources were planted")
+    selection = Selection { problem, leasts: List.filled(stocks.size, least), most_used: 3 }
+    var budget = Budget { pivots: 0, cells: 1_000_000 }
+    outcome = selection.solve(:cheapest, edit budget)
+    expect outcome is not :impossible
+    if outcome is :found(amounts) { expect weigh(costs, amounts) <= weigh(costs, planted) }
+  }
+}
