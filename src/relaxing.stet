@@ -3,6 +3,7 @@ import ./blending { fits, Stock }
 import ./oil { Hundredths, Level, Property }
 import ./recipe { Recipe }
 import ./search { Budget, Outcome }
+import ./selecting
 import ./target { Range, TankCount, Target, Volume }
 
 // A probe only asks whether a target has any recipe. There are many, so each gets less work.
@@ -19,16 +20,13 @@ pub fn smaller_volume(stock: Stock, wanted: Target) -> Recipe? {
   claim if result is some(recipe) { fits(recipe, stock) and recipe.target.relaxes(wanted) }
 
   // With limits on the draws, the answer can be too far below the fractional one to step down to.
-  if blending.selection_for(stock, wanted).is_restrictive() {
-    if wanted.liters == wanted.least_draw() { return none }
-    liters =
-      try Volume.of(blending.most_liters(stock, Target { ..wanted, liters: wanted.liters - 1 }))
-    return cheapened(stock, try blending.largest(stock, Target { ..wanted, liters }))
-  }
+  // But stepping down is better at exact values, so it then tries the volumes that are left.
+  known = largest_selection(stock, wanted)
+  too_little = known?.target.liters else (wanted.least_draw() - 1)
 
   // Whole liters may need a certain multiple, as 1 part in 3 does, so this can't bisect.
   var liters: Int = largest_fractional_volume(stock, wanted), stride = 1, pivots = 0
-  while liters >= 1 and pivots < pivots_for_volume {
+  while liters > too_little and pivots < pivots_for_volume {
     invariant liters < wanted.liters and stride >= 1
 
     match probe(stock, Target { ..wanted, liters: Volume(liters) }, edit pivots) {
@@ -40,17 +38,29 @@ pub fn smaller_volume(stock: Stock, wanted: Target) -> Recipe? {
     liters -= stride
   }
 
-  none
+  cheapened(stock, try known)
 }
 
-// The most that could be blended below the wanted volume, if liters could be split.
+// Searches every smaller volume at once, if `min_draw` or `max_tanks` could be in the way.
+fn largest_selection(stock: Stock, wanted: Target) -> Recipe? {
+  claim if result is some(recipe) { fits(recipe, stock) and recipe.target.relaxes(wanted) }
+
+  if not blending.selection_for(stock, wanted).is_restrictive() { return none }
+  if wanted.liters == wanted.least_draw() { return none }
+  liters =
+    try Volume.of(blending.most_liters(stock, Target { ..wanted, liters: wanted.liters - 1 }))
+  blending.largest(stock, Target { ..wanted, liters })
+}
+
+// The most that could be blended below the wanted volume, if liters could be split and
+// any draws would do.
 fn largest_fractional_volume(stock: Stock, wanted: Target) -> Int {
   claim result < wanted.liters
 
   var possible = 0, too_much: Int = wanted.liters
   while too_much - possible > 1 {
     liters = Volume((possible + too_much) / 2)
-    if blending.problem_for(stock, Target { ..wanted, liters }).may_be_solvable() {
+    if blending.problem_for(stock, Target { ..wanted, liters, min_draw: none }).may_be_solvable() {
       possible = liters
     } else {
       too_much = liters
@@ -170,6 +180,7 @@ fn probe(stock: Stock, target: Target, edit pivots: Int) -> Outcome<Recipe> {
   var budget = Budget { pivots: pivots_per_probe, moves: moves_per_probe, cells: cells_per_probe }
   outcome = blending.find(stock, target, :any_answer, edit budget)
   pivots += pivots_to_set_up + pivots_per_probe - budget.pivots
+  pivots += (cells_per_probe - budget.cells) / selecting.cells_per_pivot(stock.size)
   outcome
 }
 

@@ -1,4 +1,6 @@
 import random
+import ./oil { Oil }
+import ./recipe { Draw }
 import ./samples { mix, random_stock, summary }
 
 // ## A smaller volume
@@ -18,6 +20,33 @@ test "it goes past volumes that whole liters can't meet" {
 
 test "no volume helps if every tank is outside a range" {
   expect smaller_volume(mix(50, 50), Target { liters: 10, acidity: Range { max: 0.19 } }) is none
+}
+
+test "with max_tanks, it can be far below what all of the tanks could blend" {
+  stock = mix(1_000_000, 5_000_000)
+  wanted = Target { liters: 6_000_000, acidity: Range { max: 0.70 }, max_tanks: 1 }
+  expect smaller_volume(stock, wanted).map(summary) == "1000000 mild"
+}
+
+test "limits that rule nothing out don't lose a volume that exact values make rare" {
+  set_time_limit(120s)
+  tanks: List<(Volume, Oil)> = [
+    (198, Oil { acidity: 0.75, fruitiness: 2.68, harvest: 2024, cost: 5.57 }),
+    (110, Oil { acidity: 0.77, fruitiness: 1.92, harvest: 2025, cost: 5.63 }),
+    (125, Oil { acidity: 0.44, fruitiness: 1.85, harvest: 2026, cost: 7.28 }),
+    (257, Oil { acidity: 0.94, fruitiness: 1.83, harvest: 2025, cost: 4.59 }),
+    (197, Oil { acidity: 0.65, fruitiness: 5.06, harvest: 2026, cost: 7.14 }),
+    (212, Oil { acidity: 0.26, fruitiness: 7.37, harvest: 2025, cost: 8.44 }),
+  ]
+  stock = List.filled_by(6, i => Draw { tank: "t{i}", liters: tanks[i].0, oil: tanks[i].1 })
+  wanted = Target {
+    liters: 1_800,
+    fruitiness: Range { min: 4.86, max: 4.86 },
+    harvest: Range { min: 2025.71, max: 2025.71 },
+    min_draw: 4,
+  }
+
+  expect smaller_volume(stock, wanted)?.target.liters == 300
 }
 
 fn random_range(edit rng: random.Rng, least: Int, spread: Size) -> Range {

@@ -37,6 +37,8 @@ pub fn Selection.solve(self, goal: Goal, edit budget: Budget) -> Outcome<List<In
   :found(amounts)
 }
 
+pub fn cells_per_pivot(sources: Size) -> Int { sources + cells_to_set_up }
+
 // Whether this could rule out any of the plain problem's answers.
 pub fn Selection.is_restrictive(self) -> Bool {
   @leasts.any(least => least > 1) or @leasts.count(least => least > 0) > @most_used
@@ -154,7 +156,7 @@ fn Tree.grow(edit self) {
     program.rows[program.rows.size - 1] = room_row(node, bounds)
     var pivots = 0
     outcome = program.solve(bounds, node.basis, edit pivots)
-    @cells -= pivots * (bounds.size + cells_to_set_up)
+    @cells -= pivots * cells_per_pivot(bounds.size)
     if outcome is :stalled { @is_complete = false }
     :optimal(vertex) = outcome else continue
 
@@ -202,11 +204,11 @@ fn Tree.try_sources(edit self, used: [Size]) {
   problem = @selection.beyond_leasts(used)
   if problem.total < 0 { return }
 
-  cells_per_pivot = used.size + cells_to_set_up
-  share = max(@cells / shares / cells_per_pivot, 1)
-  var budget = Budget { pivots: share, moves: share * cells_per_pivot / shares }
+  cells = cells_per_pivot(used.size)
+  share = max(@cells / shares / cells, 1)
+  var budget = Budget { pivots: share, moves: share * cells / shares }
   outcome = problem.solve(@goal, edit budget)
-  @cells -= (pivots_to_set_up + share - budget.pivots) * cells_per_pivot
+  @cells -= (pivots_to_set_up + share - budget.pivots) * cells
   if outcome is :gave_up { @is_complete = false }
   :found(extras) = outcome else return
 
