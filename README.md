@@ -1,8 +1,8 @@
 # Olive oil blend planner
 
 A server that finds low-cost blends for concurrent orders from shared tanks. It offers each recipe
-by callback, or a smaller volume or looser range if the order can't be met. Accepting a recipe
-reserves its oil, and the calls that needed that oil are recalculated.
+by callback, or a smaller volume, a looser range or more tanks if the order can't be met. Accepting
+a recipe reserves its oil, and the calls that needed that oil are recalculated.
 
     stet build
     tmp/main --listen 127.0.0.1:7400 --data data
@@ -71,28 +71,69 @@ Errors have JSON-RPC's own codes, or these:
 | 4 | That oil is reserved | 10 | The offer was declined |
 | 5 | That order has no reservation | 11 | The answer doesn't fit its callback |
 | 6 | That order is reserved for another target | 12 | That order has been poured |
+| | | 13 | No free oil fits the order's limits |
 
 A tank or an order has at most 10,000,000 liters, and a line at most 4,096 bytes. A name is 1 to 64
 letters, digits, dots, dashes or underscores.
 
+## Limits on the draws
+A `target` may also have any of these, for a recipe that can be pumped and labeled:
+
+| Limit | Value | Meaning |
+|-|-|-|
+| `min_draw` | Whole liters, from 1 to the target's `liters` | Every tank that's used gives at least this much |
+| `max_tanks` | 1 to 200 | The recipe uses no more tanks than this |
+| `each_tank` | Ranges for `acidity`, `fruitiness` and `harvest` | Every tank that's used is itself inside them |
+
+With the two tanks above still full, one isn't enough for 150 liters. So the caller is offered 100
+liters, or two tanks, of which the dearer has to give 60 liters and not just 50.
+
+    > {"jsonrpc":"2.0","id":"b2","method":"blend","params":{"order":"A-18","target":{"liters":150,"min_draw":60,"max_tanks":1,"each_tank":{"harvest":{"min":2025}}}}}
+    < {"jsonrpc":"2.0","id":1,"method":"relax","params":{"call":"b2","order":"A-18","reason":"impossible","alternatives":[{"target":{"liters":100,…,"min_draw":60,"max_tanks":1,"each_tank":{…}},"draws":[{"tank":"sharp","liters":100}],…},{"target":{"liters":150,…,"min_draw":60,"max_tanks":2,"each_tank":{…}},"draws":[{"tank":"mild","liters":60},{"tank":"sharp","liters":90}],…}]}}
+
+The limits are part of the target, and are saved with its reservation. `min_draw` and `each_tank`
+never give way. The alternatives are the largest smaller volume, then the looser ranges, and last the
+order as it was sent, with `max_tanks` raised to the fewest that will do. If there's free oil, but no
+tank is inside `each_tank` with `min_draw` liters free, the call ends with error 13.
+
 ## How cheap a recipe is
 The search is branch and bound, and if that can't finish, it moves one liter at a time from a
 rounded mix. It has a fixed amount of work for each order, and returns the cheapest recipe that it
-found, without saying whether a cheaper one may exist. With 200 tanks, an ordinary order takes about
-50 ms, and the hardest take about a second.
+found, without saying whether a cheaper one may exist. With 200 tanks and no limits on the draws,
+an ordinary order takes about 50 ms, and the hardest take about a second.
 
 It can miss a recipe. The `reason` is then `search_limit` and not `impossible`. That's rare with
 ordinary ranges, but not for exact values (`min` equal to `max`) when many tanks are nearly alike. A
 range of even 0.01 is far easier. With such tanks, an alternative is also now and then a little
 smaller or looser than it has to be.
 
+With `min_draw` or `max_tanks`, a second tree chooses which tanks to use, and it too has a fixed
+amount of work. These were measured on the built server, with four cores:
+
+| Orders | Result | Time |
+|-|-|-|
+| 400 ordinary ones, from 40 tanks (`test/ordinary.py 40`) | 291 recipes, none over 0.05% dearer than the cheapest. 109 `impossible`, all truly so. No `search_limit` | Median 70 ms, slowest 1.2 s |
+| 300 of the same kind, from 200 tanks | No `search_limit`. Their costs weren't compared | Median 0.2 s, slowest 2.6 s |
+| 256 hard ones, from 200 tanks, with narrow or exact ranges (test/limits.py has a few such) | All got an offer. 24 were `search_limit`, 17 of them for exact values | Median 0.25 s, slowest 4.4 s |
+
+An ordinary order there is for 500 to 60,000 liters, with a `min_draw` of 50 to 200 and a `max_tanks`
+of 2 to 4, and half of the cellars have tanks that are nearly alike. "The cheapest" comes from trying
+every set of tanks with split liters, which no recipe can beat. With two or more exact values, the
+smaller volume may be missed even among a few tanks.
+
 ## What's proved
 **Recipes** (src/recipe.stet, src/offer.stet, src/views.stet)
 - Every recipe is in whole liters that add up to its target's volume, names no tank twice, and has
-  exact averages inside all of its ranges. The search isn't proved to meet these: each of its
-  answers is checked, and the check is proved to pass exactly the right ones.
+  exact averages inside all of its ranges. It keeps its target's `min_draw`, `max_tanks` and
+  `each_tank`. The search isn't proved to meet these: each of its answers is checked, and the check
+  is proved to pass exactly the right ones.
 - A planned recipe takes only the free oil that it was planned from. An alternative differs from
-  the order, but never by more liters or a narrower range.
+  the order, but never by more liters or a narrower range, and no target is offered twice.
+- Every recipe in an offer draws at least the order's `min_draw` from each tank that it uses, and
+  nothing from a tank outside its `each_tank`. An alternative that changes `max_tanks` raises it,
+  and changes nothing else. More tanks than the order allowed take a `choice` of that alternative.
+- Planning comes back without an offer only if no tank qualifies. That the search finds one
+  otherwise is checked on every call, and tested.
 - A callback, or a `blend` call's result, has its recipes' own targets, draws and total costs, and
   their rounded averages are still inside the ranges. A `confirm` is for the order as it was sent.
 
@@ -136,7 +177,12 @@ again when the server starts.
 
 ## What's only tested
 - That small problems get the very cheapest recipe, and alternatives that relax no more than they
-  must, however their oil is shared among tanks, and that `impossible` is true.
+  must, however their oil is shared among tanks, and that `impossible` is true. With limits on the
+  draws, whole offers are compared with trying every mix, which covers the alternatives' order and
+  the fewest tanks.
+- That ordinary orders with limits come within 1% of the cheapest (test/ordinary.py), and that the
+  hardest still get an offer (test/limits.py).
+- Which of errors 9 and 13 is sent, and that a limit outside its bounds is refused.
 - That a recipe planted in a large cellar is found, or a cheaper one. Among tanks that are nearly
   alike, the test allows one that's 1% dearer.
 - Reading and writing the JSON-RPC envelope, the spelling of field names, the averages' values, the
