@@ -1,7 +1,10 @@
 # Notes
 
 ## Open questions
-None.
+- May `draw_off` take oil that's reserved? Its ticket says "I may draw off all that a tank holds",
+  but that would break rules 3 and 6 for a tank with a reservation. So for now it's error 4, as with
+  `set_tank`, and the order has to be released first. With 100 liters of which 40 are reserved, up
+  to 60 can be drawn off, 61 to 100 is error 4, and more is error 14.
 
 ## Rules that must always hold
 1. My recipe is in whole liters, and they add up to exactly what I ordered.
@@ -18,6 +21,10 @@ None.
    liter from a tank outside my `each_tank`.
 9. No recipe uses more tanks than its own target allows, and I never get more tanks than my order
    allowed unless I chose that very alternative.
+10. A `draw_off` that answers `true` lowers that tank's liters by exactly what I sent, whatever else
+    is going on, and changes no other tank.
+11. A `draw_off` that's refused changes nothing. Error 1 isn't a refusal, since that change may have
+    been saved.
 
 ## Other rules
 - An offer holds no oil and doesn't expire. The first acceptance to arrive wins, whichever order was
@@ -45,6 +52,7 @@ None.
 - Answering a callback with an error declines it. Declining, or an unclear answer, ends the call.
 - A tank's price may change while its oil is reserved. A reservation keeps the price that it was
   accepted at.
+- `draw_off` checks for -32602 first, and then for errors 3, 14 and 4, in that order.
 - Error 12 comes before errors 8, 10 and 11. A poured order's call gets it even on a connection with
   too many open calls, or when it declines an offer that hasn't been withdrawn yet.
 - A name that's free again is free for every call, even one that has been waiting to be planned, or
