@@ -34,6 +34,7 @@ acidity, so the caller is offered 120 liters or 0.4%, and takes the first.
 | `pour` | `order` | `true`. The reservation ends, and its oil leaves the tanks |
 | `set_tank` | `tank`, `liters`, `oil` | `true`. It adds a tank, or says what one now holds |
 | `set_price` | `tank`, `cost` | `true`. It changes that tank's cost, and nothing else |
+| `draw_off` | `tank`, `liters` | `true`. It takes that many liters out of the tank |
 | `remove_tank` | `tank` | `true` |
 | `tanks` | | Each tank, with its `liters`, `reserved` and `oil` |
 
@@ -43,7 +44,19 @@ An `oil` has `acidity` (0 to 100 percent), `fruitiness` (0 to 10), `harvest` (a 
 Harvest is an average too, so half 2025 and half 2027 counts as 2026.
 
 `set_tank` is for liters that were just measured. Restating liters that you read earlier would bring
-back any oil that has been poured since, so change a price with `set_price`.
+back any oil that has been poured since, so change a price with `set_price`. For oil that leaves
+without an order, such as lees or a sample, say how much is going out with `draw_off`:
+
+    > {"jsonrpc":"2.0","id":"d1","method":"draw_off","params":{"tank":"sharp","liters":15}}
+    < {"jsonrpc":"2.0","id":"d1","result":true}
+
+Its `liters` is a whole number from 1 to 10,000,000. The tank keeps its `oil`, and stays in `tanks`
+even with 0 liters. More than it holds is error 14. Reserved oil can't be drawn off: that's error 4,
+until its order is released. Offers that no longer fit are withdrawn and recalculated.
+
+Each `draw_off` counts, so the same one sent twice takes the liters twice. **If its response is lost,
+or is error 1, look at `tanks` before you repeat it.** Give it a moment first, since a save can
+outlast its connection, and `tanks` shows only what's been saved.
 
 A connection can have many `blend` calls open. The server calls back for each, with that call's id
 in `call`:
@@ -54,7 +67,7 @@ in `call`:
 | `relax` | `reason`, and `alternatives`, each a recipe with its own `target` | `{"choice":N}`, counting from 0, or `{"accept":false}` |
 | `withdrawn` | `callback`, the id of one that's out of date | None. A new callback or the call's response follows |
 
-If a response is lost, send the same order again: if it has a reservation, that's returned.
+If a `blend` response is lost, send the same order again: if it has a reservation, that's returned.
 
 The server remembers the names of the 10,000 orders that were poured most recently. `blend`,
 `reservation`, `release` and `pour` give error 12 for those, which also tells you that a pour with a
@@ -72,6 +85,7 @@ Errors have JSON-RPC's own codes, or these:
 | 5 | That order has no reservation | 11 | The answer doesn't fit its callback |
 | 6 | That order is reserved for another target | 12 | That order has been poured |
 | | | 13 | No free oil fits the order's limits |
+| | | 14 | The tank doesn't hold that much |
 
 A tank or an order has at most 10,000,000 liters, and a line at most 4,096 bytes. A name is 1 to 64
 letters, digits, dots, dashes or underscores.

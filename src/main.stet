@@ -23,6 +23,9 @@ claim never uses calls.Calls.complete except [calls.Calls.hear_answer, calls.Cal
 claim never uses state.State.release except [methods.respond]
 claim never uses state.State.pour except [methods.respond]
 
+// Oil is only drawn off by a request.
+claim never uses state.State.draw_off except [methods.respond]
+
 data Options is cli.Cli {
   listen: net.Address,  // where clients connect
   data: cli.File?,      // the folder for tanks and orders (data by default)

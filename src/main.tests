@@ -772,6 +772,142 @@ test "a range's end may still be null, though a limit on the draws may not" {
   })
 }
 
+// ## Drawing off
+
+const mild_oil = `{"acidity":0.20,"fruitiness":3.00,"harvest":2026.00,"cost":8.00}`
+const sharp_oil = `{"acidity":0.80,"fruitiness":6.00,"harvest":2025.00,"cost":5.00}`
+
+fn with_mild_and_sharp(scenario: fn()) {
+  with_server(() => {
+    for (name, oil) in [("mild", mild_oil), ("sharp", sharp_oil)] {
+      params = `{"tank":"` + name + `","liters":100,"oil":` + oil + "}"
+      expect call("cellar", "set_tank", params) == "true"
+    }
+
+    scenario()
+  })
+}
+
+// Both tanks also have to hold the oil that they began with.
+fn expect_liters(mild: Int, sharp: Int, sharp_reserved: Int = 0) {
+  expect call("audit", "tanks")
+    == `[{"tank":"mild",`
+      + "\"liters\":{mild},\"reserved\":0,\"oil\":{mild_oil}},"
+      + `{"tank":"sharp",`
+      + "\"liters\":{sharp},\"reserved\":{sharp_reserved},\"oil\":{sharp_oil}}]"
+}
+
+fn outflow(name: Str, liters: Str) -> Text { `{"tank":"` + name + `","liters":` + liters + "}" }
+
+fn draw_off(name: Str, liters: Int, connection: Str = "cellar") -> Text {
+  call(connection, "draw_off", outflow(name, "{liters}"))
+}
+
+test "each draw_off takes its liters from that tank alone, and survives a crash" {
+  is_power_cut = each(false, true)
+  with_mild_and_sharp(() => {
+    for left in [85, 70] {
+      expect draw_off("mild", 15) == "true"
+      expect_liters(left, 100)
+    }
+
+    if is_power_cut { power_loss() } else { kill() }
+    close("audit")
+    start([])
+    expect_liters(70, 100)
+  })
+}
+
+test "drawing off after a pour doesn't bring its oil back" {
+  with_mild_and_sharp(() => {
+    callback = offer_for("sales", "A-17", 40)
+    expect terms(callback) == [`{liters:40} sharp 40 at 200.00`]
+    _ = answer("sales", callback, yes)
+    expect call("cellar", "pour", a17) == "true"
+    expect draw_off("sharp", 10) == "true"
+    expect_liters(100, 50)
+  })
+}
+
+test "a tank that's drawn empty is still listed, and gives no oil to an order" {
+  with_mild_and_sharp(() => {
+    expect draw_off("mild", 100) == "true"
+    expect_liters(0, 100)
+    expect quote(`"liters":150`) == ["impossible", `{liters:100} sharp 100 at 500.00`]
+    expect draw_off("sharp", 100) == "true"
+    expect call("sales", "blend", any_oil("A-17", 150)) == "error 9"
+  })
+}
+
+test "reserved oil can't be drawn off until its order is released" {
+  with_mild_and_sharp(() => {
+    reserve_a17(40)
+    for (liters, reply) in [(61, "error 4"), (100, "error 4"), (101, "error 14")] {
+      expect draw_off("sharp", liters) == reply
+    }
+
+    expect_liters(100, 100, sharp_reserved: 40)
+    expect draw_off("sharp", 60) == "true"
+    expect_liters(100, 40, sharp_reserved: 40)
+    expect call("cellar", "release", a17) == "true"
+    expect draw_off("sharp", 40) == "true"
+    expect_liters(100, 0)
+  })
+}
+
+test "a draw_off has to be for whole liters that a known tank holds, and come with nothing else" {
+  with_mild_and_sharp(() => {
+    for liters in ["101", "10000000"] {
+      response = only(send("cellar", request(1, "draw_off", outflow("mild", liters))))
+      expect field(response, "error") == `{"code":14,"message":"the tank doesn't hold that much"}`
+    }
+
+    expect draw_off("none", 5) == "error 3"
+    for params in [
+      outflow("none", "0"),
+      outflow("mild", "0"),
+      outflow("mild", "-5"),
+      outflow("mild", "1.5"),
+      outflow("mild", "10000001"),
+      outflow("mild", "null"),
+      outflow("mild", `"5"`),
+      outflow("a b", "5"),
+      `{"tank":"mild"}`,
+      `{"liters":5}`,
+      `{"tank":"mild","liters":5,"reason":"lees"}`,
+    ] {
+      expect call("cellar", "draw_off", params) == "error -32602"
+    }
+
+    expect_liters(100, 100)
+  })
+}
+
+test "drawing off withdraws an offer only once it no longer fits" {
+  with_mild_and_sharp(() => {
+    callback = offer_for("sales", "A-17", 80)
+    expect terms(callback) == [`{liters:80} sharp 80 at 400.00`]
+    expect draw_off("sharp", 20) == "true"
+    expect send("sales", "") == []
+
+    expect draw_off("sharp", 10) == "true"
+    [withdrawn, again] = send("sales", "") else panic("there was no new offer")
+    expect field(withdrawn, "params.callback") == field(callback, "id")
+    expect terms(again) == [`{liters:80} mild 10, sharp 70 at 430.00`]
+  })
+}
+
+test "a tank that's drawn below an order's min_draw is left out of it" {
+  with_mild_and_sharp(() => {
+    order = `"liters":100,"acidity":{"max":0.7},"min_draw":20`
+    expect quote(order)
+      == [`{liters:100,acidity:{max:0.70},min_draw:20} mild 20, sharp 80 at 560.00`]
+    expect draw_off("mild", 85) == "true"
+    expect quote(order)
+      == ["impossible", `{liters:100,acidity:{max:0.80},min_draw:20} sharp 100 at 500.00`]
+  })
+}
+
 // ## Against a plain ledger
 
 type Seller = sales | export

@@ -5,10 +5,12 @@ import ./oil { Level, Liters, Name, Oil }
 import ./refusal { Refusal }
 import ./rpc
 import ./state { change, database, State }
+import ./target { Volume }
 import ./views
 
 data SetTank is Json { tank: Name, liters: Liters, oil: Oil }
 data SetPrice is Json { tank: Name, cost: Level }
+data DrawOff is Json { tank: Name, liters: Volume }
 data OneTank is Json { tank: Name }
 data OneOrder is Json { order: Name }
 
@@ -28,9 +30,24 @@ pub fn respond(request: rpc.Request) -> Text fails rpc.Error | Refusal {
     State.set_tank never called and State.remove_tank never called
   }
 
+  // **A `draw_off` request** takes the liters that it names from the tank as its change finds it,
+  // and never restates, reprices or removes a tank.
+  claim before State.draw_off(_, tank, liters) {
+    request.method == "draw_off" and rpc.says(request.params_text(), DrawOff { tank, liters })
+  }
+
+  claim if succeeds and request.method == "draw_off" { State.draw_off returned _ }
+  claim if request.method == "draw_off" {
+    State.set_tank never called and State.set_price never called and State.remove_tank never called
+  }
+
+  // A request makes at most one change.
+  claim saved_state.Database.change.calls.size <= 1
+
   // A write that isn't saved is never reported as done.
   claim if succeeds
-      and request.method is "set_tank" | "set_price" | "remove_tank" | "release" | "pour" {
+      and request.method is "set_tank" | "set_price" | "draw_off" | "remove_tank" | "release"
+        | "pour" {
     saved_state.Database.change returned _
   }
 
@@ -51,6 +68,10 @@ pub fn respond(request: rpc.Request) -> Text fails rpc.Error | Refusal {
     "set_price" => {
       params = request.read_params<SetPrice>()
       change(state => state.set_price(params.tank, params.cost))
+    }
+    "draw_off" => {
+      params = request.read_params<DrawOff>()
+      change(state => state.draw_off(params.tank, params.liters))
     }
     "remove_tank" => {
       tank = request.read_params<OneTank>().tank

@@ -14,4 +14,5 @@ pub table Refusal       | code: Int | message: Str {
   bad_answer            | 11        | "the callback's answer doesn't fit its offer"
   already_poured        | 12        | "that order has been poured"
   no_oil_fits           | 13        | "no free oil fits the order's limits"
+  not_enough_oil        | 14        | "the tank doesn't hold that much"
 }

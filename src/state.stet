@@ -13,7 +13,7 @@ import ./poured { Poured }
 import ./recipe { Draw, liters_from, Recipe }
 import ./refusal { Refusal }
 import ./tank { Tank }
-import ./target { Target }
+import ./target { Target, Volume }
 
 const max_reservations = 10_000
 
@@ -146,6 +146,31 @@ pub fn State.set_price(edit self, name: Name, cost: Level) {
   if not @tanks.update(name, existing => existing.set_price(cost)) { fail Refusal.no_such_tank }
 }
 
+pub fn State.draw_off(edit self, name: Name, liters: Volume) {
+  // **Drawing off** takes just those liters out of that tank, whenever it has that many free.
+  claim match (old @tanks).row(name) {
+    none => fails :no_such_tank
+    some(was) if liters > was.liters => fails :not_enough_oil
+    some(was) if liters > was.liters - was.reserved => fails :oil_reserved
+    some(was) => succeeds
+      and @tanks.row(name) is some(now)
+      and now.liters == was.liters - liters
+      and now.reserved == was.reserved
+      and now.oil == was.oil
+  }
+
+  claim @tanks.differs_only_at(old @tanks, name)
+  claim if fails { @tanks.row(name) == (old @tanks).row(name) }
+  claim identical(self, State { ..old self, tanks: @tanks })
+
+  // It never leaves an accepted recipe short of its oil.
+  claim if (old self).is_valid() {
+    @is_valid() and @drawn_from(name) <= (@tanks.row(name)?.liters else 0)
+  }
+
+  if not @tanks.update(name, existing => existing.draw_off(liters)) { fail Refusal.no_such_tank }
+}
+
 pub fn State.remove_tank(edit self, name: Name) {
   claim succeeds == ((old @tanks).row(name)?.reserved == 0)
   claim if succeeds {
@@ -171,7 +196,7 @@ pub fn State.stock(self) -> Stock {
   }
 
   @tanks.all().to_list().filter_map(((name, each)) => {
-    Draw { tank: name, liters: try target.Volume.of(each.free()), oil: each.oil }
+    Draw { tank: name, liters: try Volume.of(each.free()), oil: each.oil }
   })
 }
 

@@ -53,6 +53,12 @@ pub fn Tank.set(edit self, liters: Liters, oil: Oil) {
 
 pub fn Tank.set_price(edit self, cost: Level) { @oil.cost = cost }
 
+// Takes free oil out of the tank. Reserved oil has to stay.
+pub fn Tank.draw_off(edit self, liters: Liters) {
+  if liters > @liters { fail Refusal.not_enough_oil }
+  @set(@liters - liters, @oil)
+}
+
 // Makes reserved oil free again.
 pub fn Tank.release(edit self, liters: Liters) {
   require liters <= @reserved
