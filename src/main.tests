@@ -908,6 +908,62 @@ test "a tank that's drawn below an order's min_draw is left out of it" {
   })
 }
 
+test "when four clients draw 120 liters off a tank of 100, one at a time, 100 get theirs" {
+  with_mild_and_sharp(() => {
+    replies = simulate(only: [], () => {
+      tasks.map_index(4, i => {
+        send("cellar{i}", request(1, "draw_off", outflow("mild", "1")).repeat(30))
+      })
+    })
+
+    expect replies.sum(lines => lines.count(line => field(line, "result") == "true")) == 100
+    expect replies.sum(lines => lines.count(line => field(line, "error.code") == "14")) == 20
+    expect_liters(0, 100)
+  })
+}
+
+test "a draw_off and a pour that race both take their liters" {
+  with_mild_and_sharp(() => {
+    reserve_a17(40)
+    set_disk_fault(:slow(500ms))
+    replies = simulate(only: [], () => {
+      tasks.all(() => call("sales", "pour", a17), () => draw_off("sharp", 10))
+    })
+
+    expect replies == ("true", "true")
+    expect_liters(100, 50)
+  })
+}
+
+// The later one arrives while the earlier is still being saved.
+test "when a draw_off and an acceptance race for the same oil, the first gets it" {
+  (draw_delay, accept_delay) = each((0ms, 100ms), (100ms, 0ms))
+  with_mild_and_sharp(() => {
+    callback = offer_for("sales", "A-17", 80)
+    set_disk_fault(:slow(500ms))
+    (reply, lines) = tasks.all(
+      () => {
+        wait(draw_delay)
+        draw_off("sharp", 30)
+      },
+      () => {
+        wait(accept_delay)
+        answer("sales", callback, yes)
+      },
+    )
+
+    if draw_delay < accept_delay {
+      expect reply == "true"
+      expect lines.map(line => field(line, "method")) == [`"withdrawn"`, `"confirm"`]
+      expect_liters(100, 70)
+    } else {
+      expect reply == "error 4"
+      expect field(only(lines), "result.order") == `"A-17"`
+      expect_liters(100, 100, sharp_reserved: 80)
+    }
+  })
+}
+
 // ## Against a plain ledger
 
 type Seller = sales | export
@@ -928,6 +984,7 @@ type Action =
   | pour(Order)
   | fill(Source, Amount)
   | reprice(Source, Cost)
+  | draw_off(Source, Amount)
   | lose_power
 
 type Actions = List<Action> where it.size <= 24
@@ -1036,6 +1093,16 @@ fn Ledger.act(edit self, id: Int, action: Action) {
       expect call("cellar", "set_price", price(source.name, "{cost}")) == "true"
       @costs[Int(source)] = cost
     }
+    :draw_off(source, liters) => {
+      left = @liters[Int(source)] - liters
+      reply = draw_off(source.name, liters)
+      if left >= @reserved_in(source) {
+        expect reply == "true"
+        @liters[Int(source)] = left
+      } else {
+        expect reply == if left < 0 { "error 14" } else { "error 4" }
+      }
+    }
     :lose_power => {
       power_loss()
       for connection in ["sales", "export", "cellar"] { close(connection) }
@@ -1106,6 +1173,9 @@ test "so does a day with every kind of step" {
     :agree(:sales, 0, 2),
     :fill(:mild, 99),
     :fill(:mild, 110),
+    :draw_off(:mild, 111),
+    :draw_off(:mild, 11),
+    :draw_off(:mild, 3),
     :lose_power,
     :pour(:a),
     :release(:b),
@@ -1176,6 +1246,16 @@ test "whatever fails, an order is released or poured whole or not at all" {
 
     said = call("audit", "reservation", `{"order":"a"}`)
     expect if kept.0 == "[]" { said == refusal } else { field(said, "order") == `"a"` }
+  })
+}
+
+test "whatever fails, oil is drawn off once or not at all, and a confirmed draw is kept" {
+  with_mild_and_sharp(() => {
+    reply = simulate(() => draw_off("mild", 15))
+
+    wait(10s)  // A save can outlive its connection, and mustn't land between the reads below.
+    was_drawn = reply == "true" or field(call("audit", "tanks"), "0.liters") != "100"
+    expect_liters(if was_drawn { 85 } else { 100 }, 100)
   })
 }
 

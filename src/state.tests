@@ -132,6 +132,7 @@ type Step =
   | release(Few)
   | pour(Few)
   | set(Few, Small, Bool)
+  | draw_off(Few, Small)
   | remove(Few)
 
 test "whatever happens, every reservation could be poured" (steps: List<Step>) {
@@ -147,6 +148,7 @@ test "whatever happens, every reservation could be poured" (steps: List<Step>) {
         :pour(i) => state.pour("order{i}")
         :set(i, liters, is_mild) =>
           state.set_tank(names[i], liters, if is_mild { mild } else { sharp })
+        :draw_off(i, liters) => state.draw_off(names[i], liters)
         :remove(i) => state.remove_tank(names[i])
       }
     } catch _ {

@@ -303,6 +303,34 @@ def repeat_racing_its_pour_reserves_nothing():
             assert [(tank["liters"], tank["reserved"]) for tank in client.call("tanks")] == [(600, 0)]
 
 
+def draw_off(client, tank, liters):
+    """Returns the call's result, or its error's code."""
+    client.send(id=0, method="draw_off", params={"tank": tank, "liters": liters})
+    response = client.receive()
+    return response["result"] if "result" in response else response["error"]["code"]
+
+
+def racing_draws_empty_the_fullest_cellar():
+    """Four clients each try to empty one tank by 30 small draws, and every other by a single one."""
+    names = [f"{i:0{MAX_NAME}}" for i in range(MAX_TANKS)]
+    draws = [(names[0], MAX_LITERS // 100)] * 30 + [(name, MAX_LITERS) for name in names[1:]]
+
+    def draw_all(client):
+        return Counter((name, draw_off(client, name, liters)) for name, liters in draws)
+
+    with server("drawn"):
+        clients = [Client() for _ in range(4)]
+        for name in names:
+            clients[0].call("set_tank", tank=name, liters=MAX_LITERS, oil=MILD)
+        with ThreadPoolExecutor(len(clients)) as pool:
+            replies = sum(pool.map(draw_all, clients), Counter())
+        assert (replies[names[0], True], replies[names[0], 14]) == (100, 20)
+        assert all((replies[name, True], replies[name, 14]) == (1, 3) for name in names[1:])
+
+    with server("drawn"):
+        assert [tank["liters"] for tank in Client().call("tanks")] == [0] * MAX_TANKS
+
+
 if __name__ == "__main__":
     for check in [
         competing_buyers_empty_the_cellar,
@@ -311,6 +339,7 @@ if __name__ == "__main__":
         widest_recipe_is_kept_and_poured,
         latest_pours_are_remembered,
         repeat_racing_its_pour_reserves_nothing,
+        racing_draws_empty_the_fullest_cellar,
     ]:
         started = time.monotonic()
         check()
