@@ -160,6 +160,10 @@ smaller volume may be missed even among a few tanks.
   order. Reserving isn't refused if the oil is free, the order's name is free and there's room.
 - `set_price` gives the tank that it names the cost that it was sent. It changes nothing else about
   any tank, and no reservation.
+- A `draw_off` request draws the liters that it was sent from the tank that it names. That lowers
+  the tank's liters by exactly that much, and changes nothing else about any tank, and no
+  reservation. It's refused only if there's no such tank or it hasn't that much free, and then it
+  changes nothing. That each call draws off just once is only tested.
 
 **Poured orders** (src/poured.stet, src/state.stet, src/validity.stet)
 - A pour remembers its order's name, until the 10,000th pour after it. No other change adds or
@@ -206,7 +210,7 @@ again when the server starts.
   and that a withdrawn offer is announced and followed by a new one or a response.
 - That `blend` and `reservation` give error 12 for a poured order, and that its open calls end with
   that, over generated timings.
-- Races between clients, and that a confirmed reservation, release or pour survives a crash. One
-  test compares the whole server with a plain ledger, over generated orders, late answers and power
-  cuts.
+- Races between clients, and that a confirmed reservation, release, pour or `draw_off` survives a
+  crash. One test compares the whole server with a plain ledger, over generated orders, late
+  answers, oil that's drawn off and power cuts.
 - The largest sizes, in the built server (test/load.py).
