@@ -922,6 +922,15 @@ test "when four clients draw 120 liters off a tank of 100, one at a time, 100 ge
   })
 }
 
+test "when three clients race to draw 40 liters each, the first two get theirs" {
+  with_mild_and_sharp(() => {
+    set_disk_fault(:slow(200ms))
+    replies = simulate(only: [], () => tasks.map_index(3, i => draw_off("mild", 40, "cellar{i}")))
+    expect replies.sorted() == ["error 14", "true", "true"]
+    expect_liters(20, 100)
+  })
+}
+
 test "a draw_off and a pour that race both take their liters" {
   with_mild_and_sharp(() => {
     reserve_a17(40)
