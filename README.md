@@ -145,11 +145,9 @@ smaller volume may be missed even among a few tanks.
   the order, but never by more liters or a narrower range, and no target is offered twice.
 - Every recipe in an offer draws at least the order's `min_draw` from each tank that it uses, and
   nothing from a tank outside its `each_tank`. An alternative that changes `max_tanks` raises it,
-  and changes nothing else. More tanks than the order allowed take a `choice` of that alternative.
-- Planning comes back without an offer only if no tank qualifies. That the search finds one
-  otherwise is checked on every call, and tested.
-- A callback, or a `blend` call's result, has its recipes' own targets, draws and total costs, and
-  their rounded averages are still inside the ranges. A `confirm` is for the order as it was sent.
+  and changes nothing else. You get more tanks than you allowed only by choosing that alternative.
+- Callbacks and `blend` results show each recipe's true target, draws and total cost, and its rounded
+  averages are still inside the ranges. A `confirm` is for the order as it was sent.
 
 **Tanks** (src/state.stet, src/validity.stet)
 - Accepted recipes, all together, never take more than a tank holds. A tank's `reserved` is exactly
@@ -157,13 +155,13 @@ smaller volume may be missed even among a few tanks.
   with. A reservation is never edited or replaced. All of this is proved of every change to the
   saved data, starting from an empty cellar.
 - Reserving, releasing and pouring move exactly that recipe's liters, and change no oil and no other
-  order. Reserving isn't refused if the oil is free, the order's name is free and there's room.
+  order. A recipe can be reserved whenever its oil is still free and unchanged, price included, the
+  order isn't already reserved or poured, and there's room for another reservation.
 - `set_price` gives the tank that it names the cost that it was sent. It changes nothing else about
   any tank, and no reservation.
-- A `draw_off` request draws the liters that it was sent from the tank that it names. That lowers
-  the tank's liters by exactly that much, and changes nothing else about any tank, and no
-  reservation. It's refused only if there's no such tank or it hasn't that much free, and then it
-  changes nothing. That each call draws off just once is only tested.
+- `draw_off` lowers the tank that it names by exactly the liters that it was sent. It changes
+  nothing else about any tank, and no reservation. If there's no such tank, or it hasn't that much
+  free, it's refused and changes nothing. That each call draws off just once is only tested.
 
 **Poured orders** (src/poured.stet, src/state.stet, src/validity.stet)
 - A pour remembers its order's name, until the 10,000th pour after it. No other change adds or
@@ -172,20 +170,28 @@ smaller volume may be missed even among a few tanks.
   it is refused.
 
 **Agreement** (src/callbacks.stet, src/calls.stet, src/methods.stet, src/main.stet)
-- Only a `choice` by itself is read as a choice, and only a plain yes as a yes.
+- Only `{"choice":N}` is read as a choice, and only `{"accept":true}` as a yes. An `accept` or
+  `choice` that's `null` counts as left out.
 - A callback's id isn't reused on its connection, and its offer doesn't change. An answer closes
   just the callback with its id, and does nothing if that isn't open.
 - An answer reserves only the recipe that it agreed to, for that callback's order: a `confirm`'s on
   a yes, or the alternative at the chosen position. Once saved, that's the call's result.
 - A `blend` call is only told of a reservation that the store has saved, for that order and target.
   The other methods report a change as done only once it's saved.
-- Reserving runs only for an answer, and releasing or pouring only for a request that names that
-  method and order.
-- Once a connection has compared its offers with the tanks, none that's out of date is still open.
+- Oil is reserved only by an answer to a callback. An order is released only by a `release` that
+  names it, and poured only by a `pour` that does. That those two always do so when they answer
+  `true` is only tested.
+- Each time a connection checks its offers against the tanks, it closes all that are out of date.
 
-The proofs are about calls that finish, and don't rule out a panic. They take the word of Stet's
-store that it keeps rows, and runs each change alone and saves it whole. They begin at a parsed
-message and end at the value that's put in a message's `params` or `result`.
+**Where the proofs stop**
+- Nothing is proved about how good an offer is: that its recipe is cheap, that `impossible` is true,
+  or that the alternatives are all there and as close to the order as they could be.
+- It's only tested that a valid request is taken up and answered, and that an order gets an offer
+  whenever some tank is inside its `each_tank` with `min_draw` liters free. That the search finds
+  one then is also checked on every call.
+- The proofs begin once a message is parsed, and end before its reply is written out. They don't
+  rule out a panic on the way.
+- They trust Stet's store to keep the data, run one change at a time and save each one whole.
 
 ## What's checked at run time
 Besides each of the search's answers, three of the proved rules are checked on every change, and
