@@ -1,5 +1,5 @@
 import random
-import ./oil { Hundredths, Oil, Property }
+import ./oil { Acidity, Fruitiness, Harvest, Hundredths, Level, Name, Oil, Property }
 import ./recipe { Draw }
 import ./samples { in_three_tanks_each, mix, random_stock, summary }
 import ./target { EachTank, Range }
@@ -50,6 +50,56 @@ test "a search that runs out of work says so, and still offers something close" 
   offer = offer_from(random_stock(edit rng, 30, 100_000), wanted)
   expect offer.terms is :relaxed(:search_limit, _)
   expect offer.recipes().any(recipe => recipe.target.liters == wanted.liters)
+}
+
+// ## Misses that tie
+
+// Each of an offer's targets, with its draws and what they cost.
+fn listing(offer: Offer) -> List<(Target, Text, Hundredths)> {
+  offer.recipes().map(recipe => (recipe.target, summary(recipe), recipe.total_cost()))
+}
+
+fn tank(name: Name, liters: Volume, levels: (Acidity, Fruitiness, Harvest, Level)) -> Draw {
+  (acidity, fruitiness, harvest, cost) = levels
+  Draw { tank: name, liters, oil: Oil { acidity, fruitiness, harvest, cost } }
+}
+
+test "of two tanks that miss the acidity equally, the one that's closer in fruitiness is offered" {
+  wanted = Target { liters: 100, acidity: Range { min: 0.40, max: 0.60 }, max_tanks: 1 }
+  gentle = offer_from(mix(100, 100), Target { ..wanted, fruitiness: Range { max: 2.90 } })
+  mild = Target { ..wanted, acidity: Range { min: 0.20, max: 0.60 }, fruitiness: Range { max: 3 } }
+  expect gentle.terms is :relaxed(:impossible, _)
+  expect listing(gentle) == [(mild, "100 mild", 800)]
+
+  fruity = offer_from(mix(100, 100), Target { ..wanted, fruitiness: Range { min: 6.10 } })
+  sharp = Target { ..wanted, acidity: Range { min: 0.40, max: 0.80 }, fruitiness: Range { min: 6 } }
+  expect fruity.terms is :relaxed(:impossible, _)
+  expect listing(fruity) == [(sharp, "100 sharp", 500)]
+}
+
+test "so is the one of two that miss an exact acidity equally, with no limits on the draws" {
+  stock = [
+    tank("t0", 3, (0.50, 1.60, 2027, 10.17)),
+    tank("t1", 3, (0.99, 6.10, 2026, 7.22)),
+    tank("t2", 1, (0.26, 4.50, 2024, 11.98)),
+    tank("t3", 4, (0.85, 3.40, 2024, 8.75)),
+  ]
+  wanted = Target {
+    liters: 1,
+    acidity: Range { min: 0.38, max: 0.38 },
+    fruitiness: Range { min: 6.50 },
+    cost: Range { min: 4.52 },
+  }
+
+  offer = offer_from(stock, wanted)
+  looser = Target {
+    ..wanted,
+    acidity: Range { min: 0.26, max: 0.38 },
+    fruitiness: Range { min: 4.50 },
+  }
+
+  expect offer.terms is :relaxed(:impossible, _)
+  expect listing(offer) == [(looser, "1 t2", 11.98)]
 }
 
 // ## Tanks that are alike
