@@ -170,7 +170,7 @@ test "sharing each oil among several tanks changes no offer's targets or costs" 
   expect quote(offer_from(shared_out, wanted)) == quote(offer_from(lots, wanted))
 }
 
-// ## Limits on the draws, against trying every mix
+// ## Small orders, against trying every mix
 
 // The model uses none of the planner's code. A mix is the draws from the tanks that it uses.
 type Mix = List<Draw>
@@ -220,21 +220,17 @@ fn least_cost(mixes: [Mix], target: Target) -> Int? {
     .min()
 }
 
-// An alternative's liters and `max_tanks`, and the first range that it widens, and by how much.
-data Outline { liters: Int, max_tanks: Int?, widened: (Property, Int)? = none }
+// An alternative's liters and `max_tanks`, and how far it widens each range, at both ends together.
+data Outline { liters: Int, max_tanks: Int?, widened: List<Int> = [0, 0, 0, 0] }
 
 fn outline(recipe: Recipe, wanted: Target) -> Outline {
-  var widened: (Property, Int)? = none
-  for property in Property.all.reversed() {
-    (asked, offered) = (wanted.range(property), recipe.target.range(property))
-    by = max(asked.low() - offered.low(), offered.high() - asked.high()).units
-    if by > 0 { widened = (property, by) }
-  }
-
   Outline {
     liters: recipe.target.liters,
     max_tanks: recipe.target.max_tanks.map(n => Int(n)),
-    widened,
+    widened: Property.all.map(property => {
+      (asked, offered) = (wanted.range(property), recipe.target.range(property))
+      Int((asked.low() - offered.low() + offered.high() - asked.high()).units)
+    }),
   }
 }
 
@@ -250,18 +246,16 @@ fn expected_outlines(mixes: [Mix], wanted: Target) -> List<Outline> {
   liters = allowed.map(draws => volume(draws)).max() else panic("a tank qualifies")
   fullest = allowed.filter(draws => volume(draws) == liters)
   if not in_range.any(draws => volume(draws) == liters) {
+    excesses =
+      fullest.map(draws => Property.all.map(each => excess(draws, each, wanted.range(each))))
     singles = Property.all.filter_map(property => {
-      enough = fullest.filter(draws => misses(draws, wanted) == [property])
-      (property, try enough.map(draws => excess(draws, property, wanted.range(property))).min())
+      excesses.filter(widened => widened[Int(property)] == widened.sum()).min()
     })
 
     for widened in singles { outlines.push(Outline { liters, max_tanks, widened }) }
     if singles.is_empty() {
-      excesses =
-        fullest.map(draws => Property.all.map(each => excess(draws, each, wanted.range(each))))
       closest = excesses.min() else panic("that volume has a mix")
-      first = closest.find_where(by => by > 0) else panic("it misses a range")
-      outlines.push(Outline { liters, max_tanks, widened: (Property.all[first], closest[first]) })
+      outlines.push(Outline { liters, max_tanks, widened: closest })
     }
   }
 
@@ -333,5 +327,27 @@ test "a small order with limits gets the very offer that trying every mix finds"
   for _ in 0..5 {
     stock = random_stock(edit rng, 1 + rng.below(5), 7)
     expect_the_best_offer(stock, limited_target(edit rng))
+  }
+}
+
+// Every level is a whole number of steps from the middle of its range, so misses often tie.
+test "so does a small order whose ranges are missed equally above and below" (seed: u64) {
+  var rng = random.new(seed)
+  middle = Oil { acidity: 0.50, fruitiness: 5, harvest: 2025, cost: 7 }
+  for _ in 0..10 {
+    stock = List.filled_by(2 + rng.below(4), i => {
+      steps = Property.all.map(_ => Hundredths.units(10 * (rng.below(7) - 3)))
+      levels = Property.all.map(property => middle.level(property) + steps[Int(property)])
+      tank("t{i}", 1 + rng.below(3), (levels[0], levels[1], levels[2], levels[3]))
+    })
+
+    var wanted = Target { liters: 1 + rng.below(4) }
+    if rng.below(2) == 0 { wanted.max_tanks = 1 + rng.below(2) }
+    for property in Property.all {
+      (level, slack) = (middle.level(property), Hundredths.units(rng.below(3)))
+      wanted = wanted.with_range(property, Range { min: level - slack, max: level + slack })
+    }
+
+    expect_the_best_offer(stock, wanted)
   }
 }
