@@ -42,6 +42,8 @@
   ordered volume, those use the largest volume below it that's allowed. Last comes the order as it
   was sent, with `max_tanks` raised to the fewest that will do. No target is offered twice, and
   `min_draw` and `each_tank` never give way.
+- Misses above and below a range by the same number of hundredths are equally close, and then the
+  next property decides. Where all four tie, either may be offered.
 - A tank qualifies if it's inside `each_tank` and has `min_draw` liters free. If any does, there's
   always an offer. If none does, it's error 13, or 9 if there's no free oil at all. Errors 6, 8 and
   12 come before both.

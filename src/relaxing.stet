@@ -103,7 +103,8 @@ fn loosen(stock: Stock, wanted: Target, properties: [Property]) -> Recipe? {
       }
     }
 
-    target = target.with_range(property, stretched(range, best, property))
+    // Both ends stay open, since a miss on the other side may suit the later properties better.
+    target = target.with_range(property, range.widened(miss(best, property, range)))
   }
 
   fitted(cheapened(stock, fitted(best, wanted)), wanted)
