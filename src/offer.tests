@@ -102,6 +102,27 @@ test "so is the one of two that miss an exact acidity equally, with no limits on
   expect listing(offer) == [(looser, "1 t2", 11.98)]
 }
 
+// ## Exact values
+
+test "an exact acidity from six tanks comes within 1% of the cheapest" {
+  stock = [
+    tank("a", 6_000, (0.49, 6.60, 2024, 11)),
+    tank("b", 1_000, (0.57, 6.70, 2025, 7)),
+    tank("c", 5_000, (0.20, 5.70, 2024, 4)),
+    tank("d", 1_000, (0.84, 5.70, 2024, 6)),
+    tank("e", 8_000, (0.90, 4.50, 2025, 10)),
+    tank("f", 4_000, (0.90, 2, 2024, 10)),
+  ]
+  wanted = Target {
+    liters: 7_100,
+    acidity: Range { min: 0.60, max: 0.60 },
+    fruitiness: Range { min: 3.50 },
+  }
+
+  :as_ordered(recipe) = offer_from(stock, wanted).terms else panic("the order was relaxed")
+  expect recipe.total_cost() <= 49_584.94  // The cheapest is 49,094.00.
+}
+
 // ## Tanks that are alike
 
 test "oil that fills several tanks is still blended at the lowest cost" {
