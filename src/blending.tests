@@ -1,6 +1,6 @@
 import random
 import ./oil { Hundredths, Oil }
-import ./samples { mix, random_stock, summary }
+import ./samples { every_three, mix, random_stock, summary }
 import ./target { Range }
 
 fn planned(stock: Stock, target: Target) -> Text {
@@ -92,4 +92,49 @@ test "finds a recipe that was planted among similar tanks, and one at most 1% de
 
   :found(recipe) = cheapest(stock, target) else panic("no recipe was found")
   expect 100 * recipe.total(:cost) <= 101 * planted.sum(draw => draw.liters * draw.oil.cost.units)
+}
+
+// The model: the cost of every recipe from these three tanks, for a target whose acidity is exact.
+fn costs_from(tanks: [Draw], target: Target) -> List<Int> {
+  [low, middle, high] = tanks.sorted_by(free => free.oil.acidity) else panic("there are three")
+  if low.oil.acidity == high.oil.acidity { return [] }
+  var costs = List<Int>()
+  for between in 0..=middle.liters {
+    rest = target.liters - between
+    needed = target.acidity.low() * target.liters - middle.oil.acidity * between
+    sharp = (needed - low.oil.acidity * rest).units / (high.oil.acidity - low.oil.acidity).units
+    mild = rest - sharp
+    fruitiness =
+      low.oil.fruitiness * mild + middle.oil.fruitiness * between + high.oil.fruitiness * sharp
+    if 0 <= mild <= low.liters
+        and 0 <= sharp <= high.liters
+        and low.oil.acidity * mild + high.oil.acidity * sharp == needed
+        and fruitiness >= target.fruitiness.low() * target.liters {
+      costs.push((low.oil.cost * mild + middle.oil.cost * between + high.oil.cost * sharp).units)
+    }
+  }
+
+  costs
+}
+
+// The tree finishes most such orders, so it's cut short here, as it would be for the hardest. Tanks
+// that differ only in fruitiness are what keep it busy.
+test "an exact value from a few tanks costs at most 1% more than from the best three" (seed: u64) {
+  var rng = random.new(seed)
+  var stock = random_stock(edit rng, 6, 3_000)
+  for i in 0..rng.below(3) {
+    stock[5 - i].oil = Oil { ..stock[i].oil, fruitiness: stock[5 - i].oil.fruitiness }
+  }
+
+  acidity = range_around(stock, :acidity, 0).min
+  target = Target {
+    liters: 1 + rng.below(3_000),
+    acidity: Range { min: acidity, max: acidity },
+    fruitiness: Range { min: Hundredths.units(100 + rng.below(300)) },
+  }
+
+  least = every_three(stock).flat_map(tanks => costs_from(tanks, target)).min() else return
+  var budget = Budget { ..full_budget, pivots: 50, moves: 30_000 }
+  :found(recipe) = find(stock, target, :cheapest, edit budget) else panic("no recipe was found")
+  expect 100 * recipe.total(:cost) <= 101 * least
 }

@@ -44,3 +44,14 @@ pub fn random_stock(edit rng: random.Rng, tanks: Size, most_liters: Volume) -> D
     }
   })
 }
+
+pub fn every_three(stock: Draws) -> List<List<Draw>> {
+  var sets = List<List<Draw>>()
+  for i, third in stock {
+    for j, second in stock[..i] {
+      for first in stock[..j] { sets.push([first, second, third]) }
+    }
+  }
+
+  sets
+}
