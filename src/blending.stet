@@ -19,11 +19,13 @@ pub spec fn fits(recipe: Recipe, stock: [Draw]) -> Bool {
 }
 
 const pivots_per_recipe = 50_000
+const steps_per_recipe = 40_000
 const moves_per_recipe = 3_000_000
 const cells_per_recipe = 20_000_000
 
 const full_budget = Budget {
   pivots: pivots_per_recipe,
+  steps: steps_per_recipe,
   moves: moves_per_recipe,
   cells: cells_per_recipe,
 }

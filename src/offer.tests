@@ -37,19 +37,27 @@ test "an alternative is offered once" {
 
 test "an empty cellar has nothing to offer" { expect Offer.plan([], low_acidity) is none }
 
-test "a search that runs out of work says so, and still offers something close" {
+fn offer_for_four_exact_values(liters: Volume) -> Offer {
   var rng = random.new(1)
   wanted = Target {
-    liters: 100_003,
+    liters,
     acidity: Range { min: 0.47, max: 0.47 },
     fruitiness: Range { min: 4.31, max: 4.31 },
     harvest: Range { min: 2025, max: 2025 },
     cost: Range { min: 6.83, max: 6.83 },
   }
 
-  offer = offer_from(random_stock(edit rng, 30, 100_000), wanted)
+  offer_from(random_stock(edit rng, 30, 100_000), wanted)
+}
+
+test "four exact values are met, given enough liters" {
+  expect offer_for_four_exact_values(100_003).terms is :as_ordered(_)
+}
+
+test "a search that runs out of work says so, and still offers something close" {
+  offer = offer_for_four_exact_values(13)
   expect offer.terms is :relaxed(:search_limit, _)
-  expect offer.recipes().any(recipe => recipe.target.liters == wanted.liters)
+  expect offer.recipes().any(recipe => recipe.target.liters == 13)
 }
 
 // ## Misses that tie

@@ -8,6 +8,7 @@ import ./target { Range, TankCount, Target, Volume }
 
 // A probe only asks whether a target has any recipe. There are many, so each gets less work.
 const pivots_per_probe = 4_000
+const steps_per_probe = 8_000
 const moves_per_probe = 300_000
 const cells_per_probe = 1_000_000
 const pivots_for_volume = 100_000
@@ -178,7 +179,13 @@ fn counted(recipe: Recipe, wanted: Target) -> Recipe {
 
 // Adds its work to `pivots`.
 fn probe(stock: Stock, target: Target, edit pivots: Int) -> Outcome<Recipe> {
-  var budget = Budget { pivots: pivots_per_probe, moves: moves_per_probe, cells: cells_per_probe }
+  var budget = Budget {
+    pivots: pivots_per_probe,
+    steps: steps_per_probe,
+    moves: moves_per_probe,
+    cells: cells_per_probe,
+  }
+
   outcome = blending.find(stock, target, :any_answer, edit budget)
   pivots += pivots_to_set_up + pivots_per_probe - budget.pivots
   pivots += (cells_per_probe - budget.cells) / selecting.cells_per_pivot(stock.size)

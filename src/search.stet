@@ -1,5 +1,6 @@
-// Finds cheap whole amounts by branch and bound, and then by nudging if that can't finish. Floats
-// guide the search, but an answer is only taken after an exact test.
+// Finds cheap whole amounts by branch and bound, and then on a lattice and by nudging if that can't
+// finish. Floats guide the search, but an answer is only taken after an exact test.
+import ./lattice
 import ./nudging
 import ./simplex { Basis, Interval, Program, Vertex }
 
@@ -13,11 +14,14 @@ pub data Limit { weights: List<Int>, low: Int, high: Int }
 pub data Problem { total: Int, stocks: List<Int>, costs: List<Int>, limits: List<Limit> }
   where costs.size == stocks.size and limits.all(limit => limit.weights.size == stocks.size)
 
+pub fn Problem.sources(self) -> List<Size> { List.filled_by(@stocks.size, source => source) }
+
 pub type Goal = any_answer | cheapest
 
 // Work is counted and not timed, so that the same problem gets the same answer. The tree spends
-// pivots, and if it can't finish, nudging spends moves. Selecting among the sources spends cells.
-pub data Budget { pivots: Int, moves: Int = 0, cells: Int = 0 }
+// pivots, and if it can't finish, the lattice spends steps and nudging spends moves. Selecting
+// among the sources spends cells.
+pub data Budget { pivots: Int, steps: Int = 0, moves: Int = 0, cells: Int = 0 }
 
 // With `gave_up`, the budget ran out first, and there may be an answer.
 pub type Outcome<T> = found(T) | impossible | gave_up
@@ -30,7 +34,7 @@ pub fn Problem.solve(self, goal: Goal, edit budget: Budget) -> Outcome<List<Int>
   program = problem.without_rounding()
   twins = problem.twins()
   var best = problem.cheapest_single_source(), is_complete = true, open = Heap<Node>()
-  var first_rounded: List<Int>? = none
+  var root: Vertex? = none
   open.push(Node { least_cost: 0, narrowed: Map(), basis: program.first_basis() }, goes_before)
   while open.pop(goes_before) is some(node) {
     if best is some(answer) and (goal is :any_answer or answer.cost <= node.least_cost) { break }
@@ -47,7 +51,7 @@ pub fn Problem.solve(self, goal: Goal, edit budget: Budget) -> Outcome<List<Int>
     :optimal(vertex) = outcome else continue
 
     amounts = round_to_total(vertex.values, problem.total)
-    if first_rounded is none { first_rounded = amounts }
+    if root is none { root = vertex }
     if problem.allows(amounts) {
       cost = dot(problem.costs, amounts)
       if best is not some(answer) or cost < answer.cost { best = Answer { amounts, cost } }
@@ -56,7 +60,13 @@ pub fn Problem.solve(self, goal: Goal, edit budget: Budget) -> Outcome<List<Int>
     for child in take branches(node, bounds, vertex) { open.push(child, goes_before) }
   }
 
-  if not is_complete and first_rounded is some(start) {
+  if not is_complete and root is some(vertex) {
+    if lattice.find(problem, goal, vertex, best?.cost, edit budget) is some(amounts) {
+      if goal is :any_answer { return :found(amounts) }
+      best = Answer { amounts, cost: dot(problem.costs, amounts) }
+    }
+
+    start = round_to_total(vertex.values, problem.total)
     if nudging.find(problem, goal, start, best?.cost, edit budget) is some(amounts) {
       return :found(amounts)
     }
@@ -130,6 +140,20 @@ pub fn Problem.reduced(self) -> Problem? {
   Problem { ..self, costs: in_steps(@costs).counts, limits }
 }
 
+// The problem of what the `free` sources have to add to these amounts.
+pub fn Problem.beyond(self, given: [Int], free: [Size]) -> Problem {
+  Problem {
+    total: @total - given.sum(),
+    stocks: free.map(source => @stocks[source] - given[source]),
+    costs: free.map(source => @costs[source]),
+    limits: @limits.map(limit => {
+      sum = dot(limit.weights, given)
+      weights = free.map(source => limit.weights[source])
+      Limit { weights, low: limit.low - sum, high: limit.high - sum }
+    }),
+  }
+}
+
 // Each number is `base + size * count`.
 data Steps { base: Int, size: Int, counts: List<Int> }
 
@@ -164,8 +188,7 @@ fn goes_before(a: Node, b: Node) -> Bool { (a.least_cost, -a.depth) < (b.least_c
 
 // The groups of sources that no limit can tell apart, each in order of cost.
 fn Problem.twins(self) -> List<List<Size>> {
-  sources: List<Size> = List.filled_by(@stocks.size, source => source)
-  sources
+  @sources()
     .sorted_by(source => @costs[source])
     .group_by(source => @limits.map(limit => limit.weights[source]))
     .filter_map((_, group) => if group.size > 1 { group } else { none })
@@ -216,7 +239,7 @@ fn branches(node: Node, bounds: [Interval], vertex: Vertex) -> List<Node> {
 pub fn least_cost_at(vertex: Vertex) -> Int { whole((vertex.cost - cost_error).ceil()) }
 
 // Rounds down, and then gives what's left to the amounts that lost the most.
-fn round_to_total(values: [F64], total: Int) -> List<Int> {
+pub fn round_to_total(values: [F64], total: Int) -> List<Int> {
   var amounts = values.map(value => whole(value.floor()))
   var rounded = List<Size>()
   for source, value in values {
@@ -230,7 +253,7 @@ fn round_to_total(values: [F64], total: Int) -> List<Int> {
 
 pub fn interval(low: Int, high: Int) -> Interval { Interval { low: F64(low), high: F64(high) } }
 
-fn whole(value: F64) -> Int { value.to_int() else panic("a vertex is inside its bounds") }
+pub fn whole(value: F64) -> Int { value.to_int() else panic("a vertex is inside its bounds") }
 
 pub fn dot(weights: [Int], amounts: [Int]) -> Int {
   var total = 0

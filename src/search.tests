@@ -70,6 +70,58 @@ test "nudging never makes an answer wrong, dearer or impossible" (seed: u64) {
   }
 }
 
+// With one pivot, the tree stops at its root and leaves the rest to the lattice.
+fn on_the_lattice(problem: Problem, goal: Goal = :cheapest) -> Outcome<List<Int>> {
+  var budget = Budget { pivots: 1, steps: 40_000 }
+  problem.solve(goal, edit budget)
+}
+
+test "the lattice finds the cheapest choice too, but never rules one out" (seed: u64) {
+  var rng = random.new(seed)
+  for _ in 0..5 {
+    problem = small_problem(edit rng)
+    answers = every_answer(problem)
+    match on_the_lattice(problem) {
+      :found(amounts) => {
+        expect answers.has(amounts)
+        expect answers.all(other => weigh(problem.costs, amounts) <= weigh(problem.costs, other))
+        expect on_the_lattice(problem, :any_answer) is :found(first) and answers.has(first)
+      }
+      :impossible => expect answers == [] and cheapest(problem, pivots: 1) is :impossible
+      :gave_up => expect answers == []
+    }
+  }
+}
+
+test "the lattice meets several exact limits in large amounts, at no more than a planted cost" (
+  seed: u64,
+) {
+  var rng = random.new(seed)
+  stocks = List.filled_by(3 + rng.below(4), _ => 1 + rng.below([1_000, 1_000_000][rng.below(2)]))
+  planted = stocks.map(stock => 1 + rng.below(stock))
+  limits = List.filled_by(1 + rng.below(3), _ => {
+    weights = stocks.map(_ => rng.below(1_000))
+    Limit { weights, low: weigh(weights, planted), high: weigh(weights, planted) }
+  })
+
+  costs = stocks.map(_ => rng.below(1_000))
+  outcome = on_the_lattice(Problem { total: planted.sum(), stocks, costs, limits })
+  expect outcome is :found(amounts) and weigh(costs, amounts) <= weigh(costs, planted)
+}
+
+test "two limits with the same weights don't make the lattice's simplex cycle" {
+  years = [0, 0, 100, 100, 63]
+  limits = [
+    Limit { weights: [0, 83, 61, 37, 39], low: 57_057, high: 121_429 },
+    Limit { weights: [0, 83, 61, 37, 44], low: 0, high: 64_372 },
+    Limit { weights: years, low: 92_169, high: 146_300 },
+    Limit { weights: years, low: 0, high: 92_169 },
+  ]
+  stocks = [1_463, 1_463, 1_000, 1_463, 1_462]
+  problem = Problem { total: 1_463, stocks, costs: [0, 0, 0, 0, 1], limits }
+  expect on_the_lattice(problem) is :found(amounts) and amounts[4] == 63
+}
+
 test "a limit that the weights' common factor rules out needs no search" {
   odd = Limit { weights: [20, 40, 60], low: 31_000_010, high: 31_000_010 }
   stocks = List.filled(3, 1_000_000)

@@ -48,17 +48,15 @@ fn Selection.allows(self, amounts: [Int]) -> Bool {
   claim if result { are_in_stock(amounts, @problem.stocks) }
 
   if not @problem.allows(amounts) { return false }
-  used = @sources().filter(source => amounts[source] > 0 and @leasts[source] > 0)
+  used = @problem.sources().filter(source => amounts[source] > 0 and @leasts[source] > 0)
   used.size <= @most_used and used.all(source => amounts[source] >= @leasts[source])
 }
-
-fn Selection.sources(self) -> List<Size> { List.filled_by(@leasts.size, source => source) }
 
 // Fills the total from the largest sources. With equal leasts and no limits, that works if
 // anything does, so such a selection never depends on the budget.
 fn Selection.largest_first(self) -> List<Int> {
   var amounts = List.filled(@leasts.size, 0), left = @problem.total
-  largest = @sources().sorted_by(source => -@problem.stocks[source])
+  largest = @problem.sources().sorted_by(source => -@problem.stocks[source])
   used = largest.first_items(max(@most_used, 0))
   for source in used {
     if @leasts[source] > min(left, @problem.stocks[source]) { break }
@@ -73,21 +71,6 @@ fn Selection.largest_first(self) -> List<Int> {
   }
 
   amounts
-}
-
-// The plain problem of what these sources give beyond their leasts.
-fn Selection.beyond_leasts(self, used: [Size]) -> Problem {
-  leasts = used.map(source => @leasts[source])
-  Problem {
-    total: @problem.total - leasts.sum(),
-    stocks: used.map(source => @problem.stocks[source] - @leasts[source]),
-    costs: used.map(source => @problem.costs[source]),
-    limits: @problem.limits.map(limit => {
-      weights = used.map(source => limit.weights[source])
-      given = dot(weights, leasts)
-      Limit { weights, low: limit.low - given, high: limit.high - given }
-    }),
-  }
 }
 
 // Whether an answer that uses `other` and not `source` would be as good the other way around.
@@ -162,12 +145,12 @@ fn Tree.grow(edit self) {
 
     least_cost = max(node.least_cost, search.least_cost_at(vertex))
     if @is_beaten(least_cost) { continue }
-    wanted = selection.sources().filter(source => {
+    wanted = problem.sources().filter(source => {
       node.statuses[source] is :undecided and vertex.values[source] > nearly_nothing
     })
 
     if wanted.size <= node.room {
-      @try_sources(selection.sources()
+      @try_sources(problem.sources()
         .filter(source => { node.statuses[source] is :chosen or wanted.has(source) }))
     }
 
@@ -201,19 +184,20 @@ fn Tree.consider(edit self, amounts: [Int]) {
 // Looks for the answer that uses all of these sources and no others.
 fn Tree.try_sources(edit self, used: [Size]) {
   if not @tried.add(copy used) { return }
-  problem = @selection.beyond_leasts(used)
+  var amounts = List.filled(@selection.leasts.size, 0)
+  for source in used { amounts[source] = @selection.leasts[source] }
+  problem = @selection.problem.beyond(amounts, used)
   if problem.total < 0 { return }
 
   cells = cells_per_pivot(used.size)
   share = max(@cells / shares / cells, 1)
-  var budget = Budget { pivots: share, moves: share * cells / shares }
+  var budget = Budget { pivots: share, steps: share, moves: share * cells / shares }
   outcome = problem.solve(@goal, edit budget)
-  @cells -= (pivots_to_set_up + share - budget.pivots) * cells
+  @cells -= (pivots_to_set_up + 2 * share - budget.pivots - budget.steps) * cells
   if outcome is :gave_up { @is_complete = false }
   :found(extras) = outcome else return
 
-  var amounts = List.filled(@selection.leasts.size, 0)
-  for i, source in used { amounts[source] = @selection.leasts[source] + extras[i] }
+  for i, source in used { amounts[source] += extras[i] }
   @consider(amounts)
 }
 
@@ -258,6 +242,6 @@ fn Selection.source_to_decide(
 ) -> Size? {
   short = wanted.filter(source => vertex.values[source] < F64(@leasts[source]) - nearly_nothing)
   candidates = if wanted.size <= node.room and not short.is_empty() { short } else { copy wanted }
-  candidates.max_by(source => vertex.values[source]) else @sources()
+  candidates.max_by(source => vertex.values[source]) else @problem.sources()
     .first_where(source => node.statuses[source] is :undecided and bounds[source].high > 0.0)
 }

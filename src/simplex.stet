@@ -24,8 +24,11 @@ pub data Program { costs: List<F64>, rows: List<Row> }
 // and every other column is at one of its bounds.
 pub type Basis { columns: List<Size>, is_at_high: List<Bool> }
 
-// Rounding errors can leave a value outside its bounds, but by less than 1.
-pub data Vertex { values: List<F64>, cost: F64, basis: Basis }
+pub fn Basis.has(self, column: Size) -> Bool { @columns.has(column) }
+
+// Rounding errors can leave a value outside its bounds, but by less than 1. A column's reduced cost
+// is what each unit more of it would add to the cost.
+pub data Vertex { values: List<F64>, cost: F64, reduced_costs: List<F64>, basis: Basis }
 
 // With `stalled`, the solve cycled or lost its precision, and nothing is known.
 pub type Outcome = optimal(Vertex) | infeasible | stalled
@@ -49,7 +52,7 @@ pub fn Program.solve(self, bounds: [Interval], start: Basis, edit pivots: Int) -
   for _ in 0..max_pivots_per_column * tableau.bounds.size {
     values = tableau.values()
     row = tableau.most_violated_row(values)
-      else return @outcome_at(values[..@costs.size], bounds, tableau.basis)
+      else return @outcome_at(values[..@costs.size], bounds, tableau)
 
     leaving = tableau.basis.columns[row]
     is_too_high = values[leaving] > tableau.bounds[leaving].high
@@ -69,12 +72,13 @@ pub fn Program.solve(self, bounds: [Interval], start: Basis, edit pivots: Int) -
   :stalled
 }
 
-fn Program.outcome_at(self, values: [F64], bounds: [Interval], basis: Basis) -> Outcome {
+fn Program.outcome_at(self, values: [F64], bounds: [Interval], take tableau: Tableau) -> Outcome {
   for i, value in values {
     if not (bounds[i].low - 1.0 < value < bounds[i].high + 1.0) { return :stalled }
   }
 
-  :optimal(Vertex { values: copy values, cost: dot(@costs, values), basis })
+  Tableau { reduced_costs, basis, .. } = take tableau
+  :optimal(Vertex { values: copy values, cost: dot(@costs, values), reduced_costs, basis })
 }
 
 // Whether the rows, added up with these multipliers, ask for a sum that the bounds can't reach.
@@ -213,7 +217,7 @@ fn eliminate(edit cells: [F64], unit_row: [F64], column: Size) {
   for i in 0..cells.size { cells[i] -= factor * unit_row[i] }
 }
 
-fn dot(left: [F64], right: [F64]) -> F64 {
+pub fn dot(left: [F64], right: [F64]) -> F64 {
   require left.size == right.size
 
   var total = 0.0

@@ -45,5 +45,5 @@ test "values that have lost their precision aren't passed on" {
   program = sample(3.25)
   values = [each(-1.0, 1e30, F64.infinity(), F64.infinity() * 0.0), 0.0, 0.0]
   bounds = List.filled(3, between(0.0, 10.0))
-  expect program.outcome_at(values, bounds, program.first_basis()) is :stalled
+  expect program.outcome_at(values, bounds, Tableau.new(program, bounds)) is :stalled
 }
