@@ -131,6 +131,32 @@ test "an exact acidity from six tanks comes within 1% of the cheapest" {
   expect recipe.total_cost() <= 49_584.94  // The cheapest is 49,094.00.
 }
 
+test "a smaller volume that meets an exact acidity is the first alternative" {
+  stock = [
+    tank("a", 5_000, (0.29, 5, 2024, 8)),
+    tank("b", 15_000, (0.28, 3, 2025, 12)),
+    tank("c", 40_000, (0.55, 4, 2025, 8)),
+    tank("d", 5_000, (0.10, 6, 2025, 8)),
+  ]
+  wanted = Target {
+    liters: 8_000,
+    acidity: Range { min: 0.50, max: 0.50 },
+    harvest: Range { min: 2025 },
+  }
+
+  offer = offer_from(stock, wanted)
+  expect offer.terms is :relaxed(:impossible, _)
+  expect offer.recipes().map(recipe => (outline(recipe, wanted), recipe.total_cost())) == [
+    (Outline { liters: 7_992, max_tanks: none }, 63_936),
+    (Outline { liters: 8_000, max_tanks: none, widened: [1, 0, 0, 0] }, 64_000),
+    (Outline { liters: 8_000, max_tanks: none, widened: [0, 0, 1, 0] }, 64_000),
+  ]
+
+  larger = offer_from(stock, Target { ..wanted, liters: 20_000 })
+  expect larger.terms is :relaxed(:impossible, _)
+  expect listing(larger)[0] == (Target { ..wanted, liters: 19_998 }, "17776 c, 2222 d", 159_984)
+}
+
 // ## Tanks that are alike
 
 test "oil that fills several tanks is still blended at the lowest cost" {
