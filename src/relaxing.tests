@@ -1,7 +1,7 @@
 import random
 import ./oil { Oil }
 import ./recipe { Draw }
-import ./samples { mix, random_stock, summary }
+import ./samples { every_three, mix, random_stock, summary }
 
 // ## A smaller volume
 
@@ -73,6 +73,34 @@ test "no larger volume has a recipe" (seed: u64) {
   for liters in offered + 1..wanted.liters {
     expect blending.cheapest(stock, Target { ..wanted, liters }) is :impossible
   }
+}
+
+// The model: the most that three tanks can blend below the target's volume, if both its acidity and
+// its fruitiness are exact. Only one ratio meets both, and it's at right angles to the two misses.
+fn most_from(tanks: [Draw], target: Target) -> Int {
+  a = tanks.map(free => Int((free.oil.acidity - target.acidity.low()).units))
+  f = tanks.map(free => Int((free.oil.fruitiness - target.fruitiness.low()).units))
+  ratio = [a[1] * f[2] - a[2] * f[1], a[2] * f[0] - a[0] * f[2], a[0] * f[1] - a[1] * f[0]]
+  if not (ratio.all(part => part > 0) or ratio.all(part => part < 0)) { return 0 }
+  parts = ratio.map(part => part.abs() / ratio[0].gcd(ratio[1]).gcd(ratio[2]))
+  var batches = (target.liters - 1) / parts.sum()
+  for i, part in parts { batches = min(batches, tanks[i].liters / part) }
+  batches * parts.sum()
+}
+
+test "with exact values, it's at least as much as any three of a few tanks can give" (seed: u64) {
+  var rng = random.new(seed)
+  stock = random_stock(edit rng, 3 + rng.below(3), 40_000)
+  acidity = Hundredths.units(stock.sum(free => free.oil.acidity.units) / stock.size)
+  fruitiness = Hundredths.units(stock.sum(free => free.oil.fruitiness.units) / stock.size)
+  wanted = Target {
+    liters: 1 + rng.below(60_000),
+    acidity: Range { min: acidity, max: acidity },
+    fruitiness: Range { min: fruitiness, max: fruitiness },
+  }
+
+  offered: Int = smaller_volume(stock, wanted)?.target.liters else 0
+  expect every_three(stock).all(tanks => most_from(tanks, wanted) <= offered)
 }
 
 // ## Looser ranges
