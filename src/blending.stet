@@ -93,7 +93,7 @@ pub fn most_liters(stock: Stock, target: Target) -> Int {
   min(target.liters, stock.map(free => Int(free.liters)).sorted().last_items(tanks).sum())
 }
 
-pub fn selection_for(stock: Stock, target: Target) -> Selection {
+fn selection_for(stock: Stock, target: Target) -> Selection {
   Selection {
     problem: problem_for(stock, target),
     leasts: List.filled(stock.size, target.least_draw()),

@@ -20,37 +20,32 @@ const pivots_to_set_up = 10  // the work in a probe that needs no pivots
 pub fn smaller_volume(stock: Stock, wanted: Target) -> Recipe? {
   claim if result is some(recipe) { fits(recipe, stock) and recipe.target.relaxes(wanted) }
 
-  // With limits on the draws, the answer can be too far below the fractional one to step down to.
-  // But stepping down is better at exact values, so it then tries the volumes that are left.
-  known = largest_selection(stock, wanted)
-  too_little = known?.target.liters else (wanted.least_draw() - 1)
+  // No volume above `possible` has a recipe.
+  var possible = min(largest_fractional_volume(stock, wanted), blending.most_liters(stock, wanted))
+  var liters = possible, stride = 1, pivots = 0, best: Recipe? = none
 
   // Whole liters may need a certain multiple, as 1 part in 3 does, so this can't bisect.
-  var liters: Int = largest_fractional_volume(stock, wanted), stride = 1, pivots = 0
-  while liters > too_little and pivots < pivots_for_volume {
-    invariant liters < wanted.liters and stride >= 1
+  while best is none and liters >= wanted.least_draw() and pivots < pivots_for_volume {
+    invariant liters <= possible < wanted.liters and stride >= 1
 
     match probe(stock, Target { ..wanted, liters: Volume(liters) }, edit pivots) {
-      :found(recipe) => return cheapened(stock, recipe)
-      :impossible => {}
+      :found(recipe) => best = recipe
+      :impossible => if liters == possible { possible -= 1 }
       :gave_up => stride *= 2  // Its neighbors are likely to be as hard.
     }
 
     liters -= stride
   }
 
-  cheapened(stock, try known)
-}
+  // If that skipped a volume or stopped short, all that are left are searched at once.
+  reached = best?.target.liters else (wanted.least_draw() - 1)
+  if reached < possible
+      and blending.largest(stock, Target { ..wanted, liters: Volume(possible) }) is some(recipe)
+      and recipe.target.liters > reached {
+    best = recipe
+  }
 
-// Searches every smaller volume at once, if `min_draw` or `max_tanks` could be in the way.
-fn largest_selection(stock: Stock, wanted: Target) -> Recipe? {
-  claim if result is some(recipe) { fits(recipe, stock) and recipe.target.relaxes(wanted) }
-
-  if not blending.selection_for(stock, wanted).is_restrictive() { return none }
-  if wanted.liters == wanted.least_draw() { return none }
-  liters =
-    try Volume.of(blending.most_liters(stock, Target { ..wanted, liters: wanted.liters - 1 }))
-  blending.largest(stock, Target { ..wanted, liters })
+  cheapened(stock, try best)
 }
 
 // The most that could be blended below the wanted volume, if liters could be split and

@@ -40,7 +40,7 @@ pub fn Selection.solve(self, goal: Goal, edit budget: Budget) -> Outcome<List<In
 pub fn cells_per_pivot(sources: Size) -> Int { sources + cells_to_set_up }
 
 // Whether this could rule out any of the plain problem's answers.
-pub fn Selection.is_restrictive(self) -> Bool {
+fn Selection.is_restrictive(self) -> Bool {
   @leasts.any(least => least > 1) or @leasts.count(least => least > 0) > @most_used
 }
 
