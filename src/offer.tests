@@ -1,7 +1,7 @@
 import random
 import ./oil { Acidity, Fruitiness, Harvest, Hundredths, Level, Name, Oil, Property }
 import ./recipe { Draw }
-import ./samples { in_three_tanks_each, mix, random_stock, summary }
+import ./samples { in_lots, in_three_tanks_each, mix, random_stock, summary }
 import ./target { EachTank, Range }
 
 const low_acidity = Target { liters: 100, acidity: Range { max: 0.40 } }
@@ -223,6 +223,82 @@ test "sharing each oil among several tanks changes no offer's targets or costs" 
   }
 
   expect quote(offer_from(shared_out, wanted)) == quote(offer_from(lots, wanted))
+}
+
+test "a range isn't loosened too far among a hundred tanks" {
+  lots: List<Oil> = [
+    Oil { acidity: 0.11, fruitiness: 7.70, harvest: 2024, cost: 8.90 },
+    Oil { acidity: 0.92, fruitiness: 4.90, harvest: 2026, cost: 6.50 },
+    Oil { acidity: 0.41, fruitiness: 3.50, harvest: 2024, cost: 6.80 },
+    Oil { acidity: 0.47, fruitiness: 3.50, harvest: 2026, cost: 7.50 },
+    Oil { acidity: 0.53, fruitiness: 3.80, harvest: 2025, cost: 6.30 },
+  ]
+  wanted = Target {
+    liters: 14_000,
+    acidity: Range { max: 0.33 },
+    fruitiness: Range { min: 4.73, max: 5.11 },
+    harvest: Range { min: 2024.95 },
+    min_draw: 100,
+    max_tanks: 2,
+  }
+
+  (reason, alternatives) = quote(offer_from(in_lots(lots, 20, 20_000), wanted))
+  expect reason == :impossible
+  expect alternatives == [
+    (Target { ..wanted, acidity: Range { max: 0.34 } }, 112_078.40),
+    (Target { ..wanted, fruitiness: Range { min: 4.73, max: 5.14 } }, 112_623),
+    (Target { ..wanted, harvest: Range { min: 2024 } }, 103_041.40),
+    (Target { ..wanted, max_tanks: 3 }, 110_489.40),
+  ]
+}
+
+test "nor among forty, with a limit on the cost" {
+  lots: List<Oil> = [
+    Oil { acidity: 0.20, fruitiness: 5.50, harvest: 2025, cost: 8.10 },
+    Oil { acidity: 0.89, fruitiness: 7.40, harvest: 2025, cost: 6.40 },
+    Oil { acidity: 0.97, fruitiness: 4.80, harvest: 2025, cost: 5.60 },
+    Oil { acidity: 0.59, fruitiness: 4.70, harvest: 2024, cost: 6 },
+    Oil { acidity: 0.30, fruitiness: 2.80, harvest: 2026, cost: 7.80 },
+  ]
+  wanted = Target {
+    liters: 3_000,
+    acidity: Range { max: 0.20 },
+    fruitiness: Range { min: 6.09, max: 6.49 },
+    harvest: Range { min: 2024.99 },
+    cost: Range { max: 7.59 },
+    min_draw: 600,
+    max_tanks: 3,
+  }
+
+  (reason, alternatives) = quote(offer_from(in_lots(lots, 8, 20_000), wanted))
+  expect reason == :impossible
+  expect alternatives == [(Target { ..wanted, acidity: Range { max: 0.41 } }, 22_747.90)]
+}
+
+test "each range that's enough to loosen by itself is offered, among sixty tanks" {
+  lots: List<Oil> = [
+    Oil { acidity: 0.74, fruitiness: 3.20, harvest: 2025, cost: 5.80 },
+    Oil { acidity: 0.96, fruitiness: 3.30, harvest: 2024, cost: 4.60 },
+    Oil { acidity: 0.11, fruitiness: 7.60, harvest: 2025, cost: 9.20 },
+    Oil { acidity: 0.50, fruitiness: 6.50, harvest: 2024, cost: 7.20 },
+    Oil { acidity: 0.68, fruitiness: 6.90, harvest: 2024, cost: 6.90 },
+    Oil { acidity: 0.50, fruitiness: 3.60, harvest: 2024, cost: 6.30 },
+  ]
+  wanted = Target {
+    liters: 5_000,
+    acidity: Range { max: 0.64 },
+    fruitiness: Range { min: 3.74, max: 4.07 },
+    harvest: Range { min: 2024.66 },
+    min_draw: 1_250,
+    max_tanks: 3,
+  }
+
+  (reason, alternatives) = quote(offer_from(in_lots(lots, 10, 10_000), wanted))
+  expect reason == :impossible
+  expect alternatives == [
+    (Target { ..wanted, acidity: Range { max: 0.68 } }, 30_750),
+    (Target { ..wanted, fruitiness: Range { min: 3.74, max: 4.30 } }, 33_250),
+  ]
 }
 
 // ## Small orders, against trying every mix

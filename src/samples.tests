@@ -22,6 +22,17 @@ pub fn in_three_tanks_each(oils: [Oil], liters: Volume, step: Hundredths = 0) ->
   })
 }
 
+// Each oil fills tanks a0, a1 and so on, or b0 for the next. Tank number i is i hundredths fruitier,
+// and if i is odd, a hundredth more acid.
+pub fn in_lots(oils: [Oil], tanks: Size, liters: Volume) -> Draws {
+  List.filled_by(oils.size * tanks, at => {
+    (lot, i) = (oils[at / tanks], at % tanks)
+    acidity = lot.acidity + Hundredths.units(i % 2)
+    oil = Oil { ..lot, acidity, fruitiness: lot.fruitiness + Hundredths.units(i) }
+    Draw { tank: "{Char(u8('a' + at / tanks))}{i}", liters, oil }
+  })
+}
+
 pub fn summary(recipe: Recipe) -> Text {
   recipe.draws.map(draw => "{draw.liters} {draw.tank}").join(", ")
 }
