@@ -40,6 +40,10 @@ class Client:
         self.socket.setsockopt(socket.IPPROTO_TCP, socket.TCP_NODELAY, 1)
         self.lines = self.socket.makefile()
 
+    def close(self):
+        self.lines.close()
+        self.socket.close()
+
     def send(self, **message):
         self.send_in_one_write(message)
 
