@@ -22,8 +22,8 @@ pub fn in_three_tanks_each(oils: [Oil], liters: Volume, step: Hundredths = 0) ->
   })
 }
 
-// Each oil fills tanks a0, a1 and so on, or b0 for the next. Tank number i is i hundredths fruitier,
-// and if i is odd, a hundredth more acid.
+// Each oil fills tanks a0, a1 and so on, or b0 for the next. Tank number i is i hundredths
+// fruitier, and if i is odd, a hundredth more acid.
 pub fn in_lots(oils: [Oil], tanks: Size, liters: Volume) -> Draws {
   List.filled_by(oils.size * tanks, at => {
     (lot, i) = (oils[at / tanks], at % tanks)

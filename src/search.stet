@@ -170,7 +170,7 @@ pub fn Problem.without_rounding(self) -> Program {
   Program { costs: @costs.map(cost => F64(cost)), rows: ([volume] + @limits).map(scaled_row) }
 }
 
-fn scaled_row(limit: Limit) -> simplex.Row {
+pub fn scaled_row(limit: Limit) -> simplex.Row {
   scale = F64(max(limit.weights.max() else 1, 1))
   simplex.Row {
     weights: limit.weights.map(weight => F64(weight) / scale),

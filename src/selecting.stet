@@ -1,7 +1,11 @@
 // Chooses which sources to use, when only a few may be used or each has to give a least amount.
 //
-// This tree only decides whether each source is used. Once that's settled, what's left is a plain
+// This tree only decides which sources are used. Once that's settled, what's left is a plain
 // problem over those few sources, and the search finds their amounts.
+//
+// Ruling out one source does little if another is nearly like it. So the tree first asks whether
+// any of a group of similar sources is used, and only later which one.
+import ./likeness { Likeness }
 import ./search { are_in_stock, Budget, dot, Goal, interval, Limit, Outcome, Problem }
 import ./simplex { Basis, Interval, Program, Vertex }
 
@@ -9,6 +13,7 @@ const nearly_nothing = 1e-6  // A smaller amount may be a zero with a rounding e
 const cells_to_set_up = 30   // the work in a pivot, besides a cell for each source
 const pivots_to_set_up = 10  // the work in trying a set of sources, besides its pivots
 const shares = 8             // One set of sources gets this fraction of the work that's left.
+const most_groups = 6        // Each adds a row, so with more places, sources are chosen singly.
 
 // A source gives nothing, or at least its least, and no more than `most_used` give anything.
 // One whose least is 0 is exempt, and isn't counted.
@@ -87,16 +92,49 @@ fn Selection.can_replace(self, source: Size, other: Size, reaches: [Int]) -> Boo
 
 // ## The tree
 
-type Status = undecided | chosen | excluded
-
-// `room` is how many more sources may be chosen, and `spare` is the total less their leasts.
+// At least one source of each `chosen` group is used. Besides one of each, `room` more may be used,
+// from those groups or the `undecided`. A source that's in neither is ruled out.
 data Node {
   least_cost: Int = 0,
   depth: Int = 0,
-  statuses: List<Status>,
+  chosen: List<Group>,
+  undecided: Group,
   room: Int,
-  spare: Int,
   basis: Basis,
+}
+
+type Group = List<Size>
+
+// The sources that are known to be used.
+fn Node.settled(self) -> List<Size> { @chosen.filter(group => group.size == 1).join([]) }
+
+// How many other sources may be used.
+fn Node.places(self) -> Int { @room + @chosen.count(group => group.size > 1) }
+
+// The group that the source is in, which may be the undecided.
+fn Node.group_of(self, source: Size) -> read Group {
+  @chosen.first_where(group => group.has(source)) else @undecided
+}
+
+// `near` is a part of one group, or of the undecided.
+fn Node.with_one_of(self, near: Group) -> Node {
+  var node = copy self
+  if @chosen.find_where(group => group.has(near[0])) is some(at) {
+    node.undecided.append(replace(edit node.chosen[at], near))
+  } else {
+    node.chosen.push(near)
+    node.room -= 1
+  }
+
+  node.undecided.retain(source => not near.has(source))
+  node
+}
+
+// Returns none if that rules out all of a chosen group.
+fn Node.without(self, sources: Set<Size>) -> Node? {
+  chosen = @chosen.map(group => group.filter(source => not sources.has(source)))
+  if chosen.any(group => group.is_empty()) { return none }
+  Node { ..self, chosen, undecided: @undecided.filter(source => not sources.has(source)) }
 }
 
 fn goes_before(a: Node, b: Node) -> Bool { (a.least_cost, -a.depth) < (b.least_cost, -b.depth) }
@@ -118,13 +156,16 @@ fn Tree.grow(edit self) {
   @consider(selection.largest_first())
 
   reaches = problem.limits.map(limit => (limit.weights.max() else 0) * problem.total)
+  alike = Likeness.new(problem)
   smallest_least = selection.leasts.filter(least => least > 0).min() else 1
   var program = problem.without_rounding(), open = Heap<Node>()
-  program.rows.push(simplex.Row { weights: [], allowed: interval(0, 0) })
+  plain_rows = program.rows.size
+  exempt = problem.sources().filter(source => selection.leasts[source] == 0)
   var next: Node? = Node {
-    statuses: selection.leasts.map(least => if least == 0 { Status.chosen } else { :undecided }),
+    chosen: exempt.map(source => [source]),
+    undecided: problem.sources()
+      .filter(source => 0 < selection.leasts[source] <= problem.stocks[source]),
     room: min(selection.most_used, problem.total / smallest_least),
-    spare: problem.total,
     basis: program.first_basis(),
   }
 
@@ -136,7 +177,12 @@ fn Tree.grow(edit self) {
     }
 
     bounds = selection.bounds_at(node)
-    program.rows[program.rows.size - 1] = room_row(node, bounds)
+    program.rows.truncate(plain_rows)
+    program.rows.push(room_row(node, bounds))
+    for group in node.chosen {
+      if group.size > 1 { program.rows.push(selection.group_row(group, node.room)) }
+    }
+
     var pivots = 0
     outcome = program.solve(bounds, node.basis, edit pivots)
     @cells -= pivots * cells_per_pivot(bounds.size)
@@ -145,29 +191,21 @@ fn Tree.grow(edit self) {
 
     least_cost = max(node.least_cost, search.least_cost_at(vertex))
     if @is_beaten(least_cost) { continue }
-    wanted = problem.sources().filter(source => {
-      node.statuses[source] is :undecided and vertex.values[source] > nearly_nothing
-    })
+    settled = node.settled()
+    unsettled =
+      problem.sources().filter(source => bounds[source].high > 0.0 and not settled.has(source))
+    wanted = unsettled.filter(source => vertex.values[source] > nearly_nothing)
+    if wanted.size <= node.places() { @try_sources((settled + wanted).sorted()) }
 
-    if wanted.size <= node.room {
-      @try_sources(problem.sources()
-        .filter(source => { node.statuses[source] is :chosen or wanted.has(source) }))
-    }
-
-    source = selection.source_to_decide(node, wanted, bounds, vertex) else continue
-    var with_it = Node { ..node, least_cost, depth: node.depth + 1, basis: vertex.basis }
-    var without_it = copy with_it
-    with_it.statuses[source] = :chosen
-    with_it.room -= 1
-    with_it.spare -= selection.leasts[source]
-    for other, status in node.statuses {
-      if status is :undecided and selection.can_replace(source, other, reaches) {
-        without_it.statuses[other] = :excluded
-      }
-    }
-
-    next = with_it
-    open.push(without_it, goes_before)
+    // Even if the vertex breaks no rule, whole amounts may need another source.
+    source =
+      selection.source_to_decide(node, wanted, vertex, alike) else unsettled.first() else continue
+    group = node.group_of(source)
+    near = if node.places() > most_groups { [source] } else { alike.near(source, group) }
+    no_better = group.filter(other => selection.can_replace(source, other, reaches))
+    child = Node { ..node, least_cost, depth: node.depth + 1, basis: vertex.basis }
+    next = child.with_one_of(near)
+    if child.without(Set.of(near + no_better)) is some(other) { open.push(other, goes_before) }
   }
 }
 
@@ -201,25 +239,44 @@ fn Tree.try_sources(edit self, used: [Size]) {
   @consider(amounts)
 }
 
-fn Selection.bounds_at(self, node: Node) -> List<Interval> {
-  List.filled_by(@leasts.size, source => {
-    (least, stock) = (@leasts[source], @problem.stocks[source])
-    most = min(stock, node.spare)
-    match node.statuses[source] {
-      :chosen => interval(least, stock)
-      :undecided if node.room > 0 and least <= most => interval(0, most)
-      :undecided | :excluded => interval(0, 0)
-    }
-  })
+fn Selection.least_of(self, group: [Size]) -> Int {
+  group.map(source => @leasts[source]).min() else panic("a chosen group isn't empty")
 }
 
-// An undecided source that gives a part of its most takes up at least that part of a place.
-fn room_row(node: Node, bounds: [Interval]) -> simplex.Row {
-  parts = List.filled_by(bounds.size, source => {
-    most = bounds[source].high
-    if node.statuses[source] is :undecided and most > 0.0 { 1.0 / most } else { 0.0 }
-  })
+fn Selection.bounds_at(self, node: Node) -> List<Interval> {
+  spare = @problem.total - node.chosen.sum(group => @least_of(group))
+  var bounds = List.filled(@leasts.size, interval(0, 0))
+  if node.room > 0 {
+    for source in node.undecided { bounds[source] = @up_to(source, spare) }
+  }
 
+  for group in node.chosen {
+    least = @least_of(group)
+    for source in group { bounds[source] = @up_to(source, spare + least) }
+    if group is [source] { bounds[source] = interval(least, @problem.stocks[source]) }
+  }
+
+  bounds
+}
+
+// The bounds of a source that may be left out.
+fn Selection.up_to(self, source: Size, spare: Int) -> Interval {
+  most = min(@problem.stocks[source], spare)
+  interval(0, if @leasts[source] <= most { most } else { 0 })
+}
+
+// A chosen group gives at least what one of its sources must, and at most what all that fit could.
+fn Selection.group_row(self, group: [Size], room: Int) -> simplex.Row {
+  var weights = List.filled(@leasts.size, 0.0)
+  for source in group { weights[source] = 1.0 }
+  most = group.map(source => @problem.stocks[source]).sorted().last_items(room + 1).sum()
+  simplex.Row { weights, allowed: interval(@least_of(group), most) }
+}
+
+// An unsettled source that gives a part of its most takes up at least that part of a place.
+fn room_row(node: Node, bounds: [Interval]) -> simplex.Row {
+  var parts = bounds.map(allowed => if allowed.high > 0.0 { 1.0 / allowed.high } else { 0.0 })
+  for source in node.settled() { parts[source] = 0.0 }
   scale = parts.max() else 0.0
   if scale == 0.0 {
     return simplex.Row { weights: parts, allowed: interval(0, 0) }
@@ -227,21 +284,28 @@ fn room_row(node: Node, bounds: [Interval]) -> simplex.Row {
 
   simplex.Row {
     weights: parts.map(part => part / scale),
-    allowed: Interval { low: 0.0, high: F64(node.room) / scale },
+    allowed: Interval { low: 0.0, high: F64(node.places()) / scale },
   }
 }
 
-// `wanted` are the undecided sources that the vertex uses. Even if it breaks no rule, or there are
-// none, whole amounts may need another source, so this is only none once all are decided.
+// `wanted` are the unsettled sources that the vertex uses. The widest group is split first, since
+// choosing among sources that are nearly alike changes little.
 fn Selection.source_to_decide(
   self,
   node: Node,
   wanted: [Size],
-  bounds: [Interval],
   vertex: Vertex,
+  alike: Likeness,
 ) -> Size? {
   short = wanted.filter(source => vertex.values[source] < F64(@leasts[source]) - nearly_nothing)
-  candidates = if wanted.size <= node.room and not short.is_empty() { short } else { copy wanted }
-  candidates.max_by(source => vertex.values[source]) else @problem.sources()
-    .first_where(source => node.statuses[source] is :undecided and bounds[source].high > 0.0)
+  candidates = if wanted.size <= node.places() and not short.is_empty() {
+    short
+  } else {
+    copy wanted
+  }
+
+  candidates.max_by(source => {
+    group = node.chosen.first_where(group => group.has(source))
+    (group.map(sources => alike.radius(source, sources)) else F64.infinity(), vertex.values[source])
+  })
 }

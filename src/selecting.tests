@@ -57,10 +57,29 @@ fn small_selection(edit rng: random.Rng) -> Selection {
   }
 }
 
+// The sources come from two or three lots, and differ a little within each.
+fn selection_from_lots(edit rng: random.Rng) -> Selection {
+  (size, lots) = (5 + rng.below(5), 2 + rng.below(2))
+  stocks = List.filled_by(size, _ => 1 + rng.below(4))
+  total = 2 + rng.below(7)
+  limits = List.filled_by(1 + rng.below(3), _ => {
+    levels = List.filled_by(lots, _ => rng.below(100))
+    weights = List.filled_by(size, source => levels[source % lots] + rng.below(4))
+    low = levels.sum() * total / lots - rng.below(50)
+    Limit { weights, low, high: low + rng.below(100) }
+  })
+
+  Selection {
+    problem: Problem { total, stocks, costs: stocks.map(_ => rng.below(4)), limits },
+    leasts: List.filled(size, 1 + rng.below(2)),
+    most_used: 1 + rng.below(size),
+  }
+}
+
 test "agrees with trying every choice" (seed: u64) {
   var rng = random.new(seed)
-  for _ in 0..10 {
-    selection = small_selection(edit rng)
+  for round in 0..13 {
+    selection = if round < 10 { small_selection(edit rng) } else { selection_from_lots(edit rng) }
     answers = every_answer(selection)
     costs = selection.problem.costs
     match run(selection) {
@@ -112,6 +131,21 @@ test "sources that are all alike aren't tried in every combination" {
   stocks = List.filled_by(size, i => if i % 3 == 2 { 4 } else { 30 })
   problem = Problem { total: 100, stocks, costs: List.filled(size, 1), limits: [exact] }
   selection = Selection { problem, leasts: List.filled(size, 5), most_used: 4 }
+  expect run(selection, cells: 200_000) is :impossible
+}
+
+// All three lots are needed. One source at a time, there would be 4,800 pairs to rule out.
+test "nor are sources that are nearly alike" {
+  size = 120
+  limits = [0, 1].map(lot => Limit {
+    weights: List.filled_by(size, i => if i % 3 == lot { 1_000 + i } else { size - i }),
+    low: 35_000,
+    high: 40_000,
+  })
+
+  stocks = List.filled(size, 100)
+  problem = Problem { total: 100, stocks, costs: List.filled_by(size, i => i % 7), limits }
+  selection = Selection { problem, leasts: List.filled(size, 5), most_used: 2 }
   expect run(selection, cells: 200_000) is :impossible
 }
 

@@ -41,7 +41,7 @@ pub fn Program.first_basis(self) -> Basis {
 }
 
 // Solves with each variable in its `bounds`, and adds its work to `pivots`. It takes only a few if
-// `start` was optimal for similar bounds.
+// `start` was optimal for similar bounds, even with a few rows more or less.
 pub fn Program.solve(self, bounds: [Interval], start: Basis, edit pivots: Int) -> Outcome {
   require bounds.size == @costs.size
 
@@ -136,7 +136,7 @@ fn Tableau.new(program: Program, bounds: [Interval]) -> Tableau {
 
 fn Tableau.move_to(edit self, start: Basis) {
   for column in start.columns {
-    if @basis.columns.has(column) { continue }
+    if column >= @bounds.size or @basis.columns.has(column) { continue }
     var best: Size? = none, largest = smallest_pivot
     for row, cells in @rows {
       if not start.columns.has(@basis.columns[row]) and cells[column].abs() > largest {
@@ -150,7 +150,11 @@ fn Tableau.move_to(edit self, start: Basis) {
 
   for column, cost in @reduced_costs {
     is_tied = cost.abs() <= cost_tolerance
-    @basis.is_at_high[column] = if is_tied { start.is_at_high[column] } else { cost < 0.0 }
+    @basis.is_at_high[column] = if is_tied {
+      start.is_at_high.get(column) == true
+    } else {
+      cost < 0.0
+    }
   }
 }
 

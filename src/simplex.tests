@@ -35,6 +35,13 @@ test "an earlier basis leads to the same answer under new bounds" {
   expect optimum(program, [10.0, 10.0, 4.0], start).values == [4.75, 1.25, 4.0]
 }
 
+test "so does a basis from a program with more rows, or fewer" {
+  program = sample(3.25)
+  stocks = [10.0, 10.0, 10.0]
+  other = Program { ..program, rows: each(program.rows[..1], program.rows + program.rows) }
+  expect optimum(program, stocks, optimum(other, stocks, other.first_basis()).basis).cost == 67.0
+}
+
 test "too little oil, or too tight a limit, is infeasible" {
   program = sample(1.0)
   stocks = each([3.0, 3.0, 3.0], [7.0, 10.0, 10.0])
