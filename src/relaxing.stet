@@ -27,6 +27,7 @@ pub fn smaller_volume(stock: Stock, wanted: Target) -> Recipe? {
   // Whole liters may need a certain multiple, as 1 part in 3 does, so this can't bisect.
   while best is none and liters >= wanted.least_draw() and pivots < pivots_for_volume {
     invariant liters <= possible < wanted.liters and stride >= 1
+    invariant if best is some(recipe) { fits(recipe, stock) and recipe.target.relaxes(wanted) }
 
     match probe(stock, Target { ..wanted, liters: Volume(liters) }, edit pivots) {
       :found(recipe) => best = recipe
