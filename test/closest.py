@@ -5,8 +5,8 @@ That's a recipe 1% cheaper, a range a hundredth tighter, a tank fewer, more lite
 that was left out. If the server confirms it, the first offer fell short. If it's `impossible`, the
 first offer was right, and with `search_limit` it stays unknown. Only some volumes are tried.
 
-An argument gives the number of cellars of each kind, each of which gets ten orders. Then this
-reports what fell short, and doesn't fail for it.
+An argument multiplies the number of orders, to measure how often offers fall short. Then that's
+reported, and isn't a failure. From 4 up, it adds the hardest orders, which are slow.
 """
 import math
 import random
@@ -17,7 +17,7 @@ from collections import Counter
 from concurrent.futures import ThreadPoolExecutor
 
 sys.dont_write_bytecode = True
-from load import MAX_TANKS, PROPERTIES, Client, ask, average, hundredths, qualifies, server, usual_oil
+from load import MAX_TANKS, PROPERTIES, Client, ask, average, extreme_oil, hundredths, qualifies, server, usual_oil
 
 
 def in_lots(rng):
@@ -38,6 +38,11 @@ def unlike(*sizes):
         return {f"t{i}": {"liters": rng.randint(1, most), "oil": usual_oil(rng)} for i in range(rng.choice(sizes))}
 
     return cellar
+
+
+def fullest_cellar(rng):
+    make_oil, most = rng.choice([usual_oil, extreme_oil]), rng.choice([300, 50_000, 150_000])
+    return {f"t{i}": {"liters": rng.randint(1, most), "oil": make_oil(rng)} for i in range(MAX_TANKS)}
 
 
 def narrow_order(rng, tanks):
@@ -74,8 +79,20 @@ def exact_order(rng, tanks):
     return target
 
 
+def hardest_order(rng, tanks):
+    """It pins two to four averages of some full tanks, with limits that they only just meet or miss."""
+    mix = [{"tank": name, "liters": tanks[name]["liters"]} for name in rng.sample(sorted(tanks), rng.choice([4, 8, 25, 60]))]
+    levels = {name: round(average(tanks, mix, name), 2) for name in rng.sample(PROPERTIES, rng.randint(2, 4))}
+    return {
+        "liters": sum(draw["liters"] for draw in mix),
+        "min_draw": min(draw["liters"] for draw in mix),
+        "max_tanks": len(mix) - rng.randrange(2),
+        **{name: {"min": level, "max": level} for name, level in levels.items()},
+    }
+
+
 def widened(ends, by):
-    return {key: max(level + hundredths(by if key == "max" else -by), 0) for key, level in ends.items()}
+    return {key: min(max(level + hundredths(by if key == "max" else -by), 0), 10_000) for key, level in ends.items()}
 
 
 def widening(asked, offered):
@@ -110,6 +127,8 @@ class Audit:
         return enough
 
     def check_cost(self, recipe):
+        if "min" in self.wanted.get("cost", {}):
+            return  # It's an exact value.
         most = hundredths(math.ceil(100 * recipe["total_cost"] / self.wanted["liters"] * 100 / 101))
         if cheaper := self.recipe_for({**self.wanted, "cost": {"max": most}}):
             if 100 * recipe["total_cost"] > 101 * cheaper["total_cost"]:
@@ -189,8 +208,8 @@ if __name__ == "__main__":
         ("narrow ranges, lots", in_lots, narrow_order, 2),
         ("narrow ranges, unlike tanks", unlike(40, 100, 200), narrow_order, 1),
     ]
-    if len(sys.argv) > 1:
-        for title, make_cellar, make_order, _ in kinds:
-            audit(title, make_cellar, make_order, int(sys.argv[1]))
-    else:
-        assert sum(audit(*kind) for kind in kinds) == 0
+    times = int(sys.argv[1]) if len(sys.argv) > 1 else 1
+    if times >= 4:
+        audit("hardest orders", fullest_cellar, hardest_order, times // 4)
+    short = sum(audit(title, cellar, order, times * cellars) for title, cellar, order, cellars in kinds)
+    assert short == 0 or times > 1
