@@ -10,7 +10,7 @@ import ./target { Range, TankCount, Target, Volume }
 const pivots_per_probe = 4_000
 const steps_per_probe = 8_000
 const moves_per_probe = 300_000
-const cells_per_probe = 4_000_000
+const cells_per_probe = 1_000_000
 const pivots_for_volume = 100_000
 const pivots_to_set_up = 10  // the work in a probe that needs no pivots
 
