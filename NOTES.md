@@ -1,10 +1,7 @@
 # Notes
 
 ## Open questions
-- May `draw_off` take oil that's reserved? Its ticket says "I may draw off all that a tank holds",
-  but that would break rules 3 and 6 for a tank with a reservation. So for now it's error 4, as with
-  `set_tank`, and the order has to be released first. With 100 liters of which 40 are reserved, up
-  to 60 can be drawn off, 61 to 100 is error 4, and more is error 14.
+None.
 
 ## Rules that must always hold
 1. My recipe is in whole liters, and they add up to exactly what I ordered.
@@ -25,6 +22,9 @@
     is going on, and changes no other tank.
 11. A `draw_off` that's refused changes nothing. Error 1 isn't a refusal, since that change may have
     been saved.
+12. For a small problem, the alternatives are as close to my order as trying every mix would give,
+    ties included.
+13. However hard the search, every recipe meets its own target.
 
 ## Other rules
 - An offer holds no oil and doesn't expire. The first acceptance to arrive wins, whichever order was
@@ -44,6 +44,8 @@
   `min_draw` and `each_tank` never give way.
 - Misses above and below a range by the same number of hundredths are equally close, and then the
   next property decides. Where all four tie, either may be offered.
+- From a few tanks, a recipe costs at most 1% more than the cheapest, exact value or not. An exact
+  value may get `search_limit`, even from a few tanks.
 - A tank qualifies if it's inside `each_tank` and has `min_draw` liters free. If any does, there's
   always an offer. If none does, it's error 13, or 9 if there's no free oil at all. Errors 6, 8 and
   12 come before both.
@@ -54,11 +56,12 @@
 - Answering a callback with an error declines it. Declining, or an unclear answer, ends the call.
 - A tank's price may change while its oil is reserved. A reservation keeps the price that it was
   accepted at.
-- `draw_off` checks for -32602 first, and then for errors 3, 14 and 4, in that order.
+- `draw_off` checks for -32602 first, and then for errors 3, 14 and 4, in that order. Reserved oil
+  can't be drawn off even after a leak, so its order has to be released first.
 - Error 12 comes before errors 8, 10 and 11. A poured order's call gets it even on a connection with
   too many open calls, or when it declines an offer that hasn't been withdrawn yet.
 - A name that's free again is free for every call, even one that has been waiting to be planned, or
-  for its client to read, through all 10,000 later pours.
+  for its client to read, through all 10,000 later pours. An old acceptance can then reserve it.
 - Closing a connection drops its open calls, and keeps its reservations. The server closes one after
   an hour of silence, or after a line that isn't a single request or response with an id, or that
   repeats a field.

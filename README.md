@@ -67,6 +67,13 @@ in `call`:
 | `relax` | `reason`, and `alternatives`, each a recipe with its own `target` | `{"choice":N}`, counting from 0, or `{"accept":false}` |
 | `withdrawn` | `callback`, the id of one that's out of date | None. A new callback or the call's response follows |
 
+`reason` speaks only of the order as it was sent. It's `impossible` if no recipe meets that, and
+`search_limit` if one may, but wasn't found. It doesn't say whether the search for the alternatives
+was cut short.
+
+A plan that's out of date by the time it's ready is made again, and isn't sent. So a call may wait,
+with no message, for as long as the oil that its offer needs keeps changing.
+
 If a `blend` response is lost, send the same order again: if it has a reservation, that's returned.
 
 The server remembers the names of the 10,000 orders that were poured most recently. `blend`,
