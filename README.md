@@ -117,30 +117,50 @@ never give way. The alternatives are the largest smaller volume, then the looser
 order as it was sent, with `max_tanks` raised to the fewest that will do. If there's free oil, but no
 tank is inside `each_tank` with `min_draw` liters free, the call ends with error 13.
 
-## How cheap a recipe is
-The search is branch and bound, and if that can't finish, it moves one liter at a time from a
-rounded mix. It has a fixed amount of work for each order, and returns the cheapest recipe that it
-found, without saying whether a cheaper one may exist. With 200 tanks and no limits on the draws,
-an ordinary order takes about 50 ms, and the hardest take about a second.
+## How good an offer is
+The search is branch and bound. If that can't finish, it looks on the lattice of whole liters that
+exact values allow, and then moves one liter at a time from a rounded mix. With `min_draw` or
+`max_tanks`, a second tree chooses which tanks to use, first by groups of similar ones.
 
-It can miss a recipe. The `reason` is then `search_limit` and not `impossible`. That's rare with
-ordinary ranges, but not for exact values (`min` equal to `max`) when many tanks are nearly alike. A
-range of even 0.01 is far easier. With such tanks, an alternative is also now and then a little
-smaller or looser than it has to be.
+The work for each order is limited, so the search can fall short, and **an offer doesn't say when it
+has.** A recipe can be dearer than it has to be, and an alternative can be left out, or ask for far
+more than it needs. It can also miss the order's own recipe, and then the `reason` is
+`search_limit`.
 
-With `min_draw` or `max_tanks`, a second tree chooses which tanks to use, and it too has a fixed
-amount of work. These were measured on the built server, with four cores:
+`test/closest.py 40` measured that on the built server. It follows each offer with orders for a
+recipe 1% cheaper, a tighter range, a tank fewer, more liters and any alternative that's missing. If
+one of those is confirmed, the offer fell short, and if one gets `search_limit`, it's unknown. Only
+two larger volumes are ordered, so a volume that's too small may go unnoticed. The alternatives' own
+costs aren't compared.
 
-| Orders | Result | Time |
-|-|-|-|
-| 400 ordinary ones, from 40 tanks (`test/ordinary.py 40`) | 291 recipes, none over 0.05% dearer than the cheapest. 109 `impossible`, all truly so. No `search_limit` | Median 70 ms, slowest 1.2 s |
-| 300 of the same kind, from 200 tanks | No `search_limit`. Their costs weren't compared | Median 0.2 s, slowest 2.6 s |
-| 256 hard ones, from 200 tanks, with narrow or exact ranges (test/limits.py has a few such) | All got an offer. 24 were `search_limit`, 17 of them for exact values | Median 0.25 s, slowest 4.4 s |
+| Orders | `search_limit` | Fell short | Unknown | Median time | Slowest |
+|-|-|-|-|-|-|
+| 2,400 with one to three exact values, from 3 to 8 tanks | 3 | 0 | 21 | 5 ms | 0.6 s |
+| 400 of the same kind, from 12 to 200 tanks | 2 | 6 | 2 | 21 ms | 2.3 s |
+| 800 with narrow ranges, `min_draw` and `max_tanks` of 2 to 6, from 40 to 200 tanks in lots that are nearly alike | 0 | 0 | 0 | 0.2 s | 1.7 s |
+| 283 of the same kind, from 40 to 200 unlike tanks | 0 | 6 | 1 | 43 ms | 1.7 s |
+| 100 of the hardest, from 200 tanks | 24 | 44 | 37 | 1 s | 8.3 s |
 
-An ordinary order there is for 500 to 60,000 liters, with a `min_draw` of 50 to 200 and a `max_tanks`
-of 2 to 4, and half of the cellars have tanks that are nearly alike. "The cheapest" comes from trying
-every set of tanks with split liters, which no recipe can beat. With two or more exact values, the
-smaller volume may be missed even among a few tanks.
+- **Exact values from 12 tanks or more.** Three offers left out a range. Two loosened one too far,
+  by up to 0.02, three asked for a tank too many, and one was 25 liters short of 13,300.
+- **Narrow ranges from unlike tanks.** One loosened acidity by 0.21 where 0.12 would do. Five asked
+  for up to three tanks too many, where 17 or more were needed.
+- **The hardest** have two to four exact values, and limits on the draws that a mix of 4 to 60 whole
+  tanks only just meets or misses. About half of their cellars have extreme oils, at 0 to 10,000 a
+  liter. **Don't count on the offer for such an order being close to the best.** 14 left out a
+  range. 37 loosened one too far, such as fruitiness by 2.05 or cost by 2,406.65 where 0.01 would
+  do. 7 had too small a volume or none, and 7 asked for up to two tanks too many. One recipe cost
+  191 times what it had to. That was the only one of the 1,475 confirmed recipes that was found to
+  be over 1% too dear.
+
+Those times are for four orders at once, on four cores. One at a time, the slowest took 5.5 s. With
+200 tanks and no limits on the draws, an ordinary order takes about 0.1 s, and the hardest
+about 2 s.
+
+`test/ordinary.py 40` sends 400 ordinary orders from 40 tanks, for 500 to 60,000 liters, with a
+`min_draw` of 50 to 200 and a `max_tanks` of 2 to 4. It compares them with trying every set of tanks
+with split liters, which no recipe can beat. None of the 291 recipes was over 0.05% dearer, and the
+other 109 were truly `impossible`. The median time was 60 ms, and the slowest 1 s.
 
 ## What's proved
 **Recipes** (src/recipe.stet, src/offer.stet, src/views.stet)
@@ -208,9 +228,13 @@ again when the server starts.
 
 ## What's only tested
 - That small problems get the very cheapest recipe, and alternatives that relax no more than they
-  must, however their oil is shared among tanks, and that `impossible` is true. With limits on the
-  draws, whole offers are compared with trying every mix, which covers the alternatives' order and
-  the fewest tanks.
+  must, however their oil is shared among tanks, and that `impossible` is true. Whole offers are
+  compared with trying every mix, which covers the alternatives' order, how far each range gives
+  way, ties above and below a range, and the fewest tanks.
+- That from a few tanks, a recipe with an exact acidity costs at most 1% more than the best from any
+  three of them. With an exact fruitiness too, the smaller volume is at least as large as theirs.
+- That no better offer can be had by ordering it, for about a hundred orders from up to 200 tanks
+  (test/closest.py).
 - That ordinary orders with limits come within 1% of the cheapest (test/ordinary.py), and that the
   hardest still get an offer (test/limits.py).
 - Which of errors 9 and 13 is sent, and that a limit outside its bounds is refused.

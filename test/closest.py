@@ -179,7 +179,8 @@ class Audit:
             offer = ask(self.client, self.tanks, {**self.wanted, "liters": liters})["params"]
             target = (offer.get("recipe") or offer["alternatives"][0])["target"]
             if target["liters"] > offered and all(target[key] == self.wanted[key] for key in self.wanted.keys() - {"liters"}):
-                return self.shortfalls.append(f"{offered} liters for {target['liters']}")
+                given = offered if offered >= self.wanted.get("min_draw", 1) else "no"
+                return self.shortfalls.append(f"{given} liters for {target['liters']}")
 
 
 def audit(title, make_cellar, make_order, cellars):
