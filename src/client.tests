@@ -44,22 +44,14 @@ pub fn field(message: Str, path: Str) -> Text {
   value
 }
 
+// The items of a JSON list. Anything else has none.
+pub fn items(list: Str) -> List<Text> {
+  (json.try_decode<List<RawJson>>(list) else []).map(item => item.json())
+}
+
 // Makes a call that's answered at once. Returns its result, or "error" and a code.
 pub fn call(connection: Str, method: Str, params: Str = `{}`) -> Text {
   [response] = send(connection, request(1, method, params)) else return "no single response"
   code = field(response, "error.code")
   if code.is_empty() { field(response, "result") } else { "error {code}" }
-}
-
-// Every tank in these tests has the same fruitiness and harvest.
-pub fn tank(name: Str, liters: Int, acidity: Str, cost: Str) -> Text {
-  `{"tank":"`
-    + name
-    + `","liters":`
-    + "{liters}"
-    + `,"oil":{"acidity":`
-    + acidity
-    + `,"fruitiness":5.00,"harvest":2026.00,"cost":`
-    + cost
-    + "}}"
 }

@@ -3,57 +3,57 @@ import tasks
 import server/scenarios {
   checkpoint, close, kill, power_loss, send_sigterm, set_disk_fault, start, wait, write_bytes,
 }
-import ./client { answer, answer_line, blend, call, field, only, request, send, tank }
+import ./cellar { aged, mild, set_tank, sharp, Tank, tanks, with_tanks }
+import ./client { answer, answer_line, blend, call, field, only, request, send }
 
 with scenarios
 
-fn with_server(scenario: fn()) {
-  scenarios.run(main, settings: ["--listen", "127.0.0.1:8090"], scenario)
+pub fn with_server(scene: fn()) {
+  scenarios.run(main, settings: ["--listen", "127.0.0.1:8090"], scene)
 }
 
 // ## Tanks
 
 test "clients share the tanks, which survive a power failure" {
   with_server(() => {
-    expect call("cellar", "set_tank", tank("mild", 500, "0.2", "6")) == "true"
-    expect call("cellar", "set_tank", tank("mild", 400, "0.2", "6.5")) == "true"
+    expect set_tank(mild.holding(500)) == "true"
+    expect set_tank(Tank { ..mild, liters: 400, acidity: "0.2", harvest: "2026", cost: "6.5" })
+      == "true"
     power_loss()
     start([])
-    expect call("sales", "tanks")
-      == `[{"tank":"mild","liters":400,"reserved":0,`
-        + `"oil":{"acidity":0.20,"fruitiness":5.00,"harvest":2026.00,"cost":6.50}}]`
+    expect tanks() == [mild.holding(400).costing("6.50")]
   })
 }
 
 test "a tank with a bad name or number is refused, and nothing is rounded" {
   with_server(() => {
-    for params in [
-      tank("", 1, "0.2", "6"),
-      tank("a b", 1, "0.2", "6"),
-      tank("a", -1, "0.2", "6"),
-      tank("a", 10_000_001, "0.2", "6"),
-      tank("a", 1, "0.205", "6"),
-      tank("a", 1, "100.01", "6"),
-      tank("a", 1, "0.2", "-6"),
+    for tank in [
+      Tank { ..mild, name: "" },
+      Tank { ..mild, name: "a b" },
+      mild.holding(-1),
+      mild.holding(10_000_001),
+      Tank { ..mild, acidity: "0.205" },
+      Tank { ..mild, acidity: "100.01" },
+      mild.costing("-6"),
     ] {
-      expect call("cellar", "set_tank", params) == "error -32602"
+      expect set_tank(tank) == "error -32602"
     }
 
-    expect call("cellar", "tanks") == "[]"
+    expect tanks() == []
   })
 }
 
 test "a tank that can't be saved isn't listed" {
   with_server(() => {
     set_disk_fault(:full)
-    expect call("cellar", "set_tank", tank("mild", 500, "0.2", "6")) == "error 1"
-    expect call("cellar", "tanks") == "[]"
+    expect set_tank(mild) == "error 1"
+    expect tanks() == []
   })
 }
 
 test "a tank can be removed, and what isn't there is reported" {
   with_server(() => {
-    expect call("cellar", "set_tank", tank("mild", 500, "0.2", "6")) == "true"
+    expect set_tank(mild) == "true"
     expect call("cellar", "remove_tank", `{"tank":"mild"}`) == "true"
     expect call("cellar", "remove_tank", `{"tank":"mild"}`) == "error 3"
     expect call("sales", "reservations") == "[]"
@@ -67,30 +67,21 @@ test "a tank can be removed, and what isn't there is reported" {
 
 const yes = `{"accept":true}`
 
-fn with_two_tanks(scenario: fn()) {
-  with_server(() => {
-    expect call("cellar", "set_tank", tank("mild", 100, "0.2", "8")) == "true"
-    expect call("cellar", "set_tank", tank("sharp", 100, "0.8", "5")) == "true"
-    scenario()
-  })
-}
-
-fn draws(mild: Int, sharp: Int) -> Text {
-  `[{"tank":"mild","liters":` + "{mild}" + `},{"tank":"sharp","liters":` + "{sharp}" + "}]"
-}
-
-fn reserved() -> Text {
-  tanks = call("audit", "tanks")
-  "{field(tanks, "0.reserved")} and {field(tanks, "1.reserved")}"
+fn draws(from_mild: Int, from_sharp: Int) -> Text {
+  `[{"tank":"mild","liters":`
+    + "{from_mild}"
+    + `},{"tank":"sharp","liters":`
+    + "{from_sharp}"
+    + "}]"
 }
 
 test "a recipe is offered by callback, and accepting it reserves its oil" {
-  with_two_tanks(() => {
+  with_tanks([mild, sharp], () => {
     callback = only(send("sales", blend(7, "a", 100, "0.5")))
     expect field(callback, "method") == `"confirm"`
     expect field(callback, "params.call") == "7"
     expect field(callback, "params.recipe.draws") == draws(50, 50)
-    expect reserved() == "0 and 0"
+    expect tanks() == [mild, sharp]
 
     response = only(answer("sales", callback, yes))
     expect field(response, "id") == "7"
@@ -100,25 +91,23 @@ test "a recipe is offered by callback, and accepting it reserves its oil" {
     expect call("audit", "reservations") == `["a"]`
 
     expect answer("sales", callback, yes) == []
-    expect reserved() == "50 and 50"
+    expect tanks() == [mild.reserving(50), sharp.reserving(50)]
   })
 }
 
 test "a reservation ends by being released or poured" {
-  (method, liters_left) = each(("release", "100"), ("pour", "50"))
-  with_two_tanks(() => {
+  (method, liters_left) = each(("release", 100), ("pour", 50))
+  with_tanks([mild, sharp], () => {
     _ = answer("sales", only(send("sales", blend(1, "a", 100, "0.5"))), yes)
     expect call("cellar", "remove_tank", `{"tank":"mild"}`) == "error 4"
     expect call("cellar", method, `{"order":"a"}`) == "true"
-    expect reserved() == "0 and 0"
-    expect field(call("audit", "tanks"), "0.liters") == liters_left
+    expect tanks() == [mild.holding(liters_left), sharp.holding(liters_left)]
   })
 }
 
 test "an order that can't be met gets the alternative that the caller chooses" {
-  (choice, liters, acidity, taken) =
-    each((0, "120", "0.30", "100 and 20"), (1, "150", "0.40", "100 and 50"))
-  with_two_tanks(() => {
+  (choice, liters, acidity, from_sharp) = each((0, "120", "0.30", 20), (1, "150", "0.40", 50))
+  with_tanks([mild, sharp], () => {
     callback = only(send("sales", blend(1, "a", 150, "0.3")))
     expect field(callback, "method") == `"relax"`
     expect field(callback, "params.reason") == `"impossible"`
@@ -128,7 +117,7 @@ test "an order that can't be met gets the alternative that the caller chooses" {
     expect field(response, "result.recipe") == field(callback, "params.alternatives.{choice}")
     expect field(response, "result.recipe.target.liters") == liters
     expect field(response, "result.recipe.target.acidity.max") == acidity
-    expect reserved() == taken
+    expect tanks() == [mild.reserving(100), sharp.reserving(from_sharp)]
   })
 }
 
@@ -143,15 +132,15 @@ test "nothing but a choice agrees to a relaxed target" {
     ("0", "11"),
     ("null", "11"),
   )
-  with_two_tanks(() => {
+  with_tanks([mild, sharp], () => {
     callback = only(send("sales", blend(1, "a", 150, "0.3")))
     expect field(only(answer("sales", callback, result)), "error.code") == code
-    expect reserved() == "0 and 0"
+    expect tanks() == [mild, sharp]
   })
 }
 
 test "an error declines an offer, and so does leaving, and nobody else can answer it" {
-  with_two_tanks(() => {
+  with_tanks([mild, sharp], () => {
     first = only(send("sales", blend(1, "a", 100, "0.5")))
     expect answer("stranger", first, yes) == []
     error = `{"jsonrpc":"2.0","id":` + field(first, "id") + `,"error":{"code":-32601}}` + "\n"
@@ -160,19 +149,19 @@ test "an error declines an offer, and so does leaving, and nobody else can answe
     second = only(send("sales", blend(2, "a", 100, "0.5")))
     close("sales")
     expect answer("sales", second, yes) == []
-    expect reserved() == "0 and 0"
+    expect tanks() == [mild, sharp]
   })
 }
 
 test "an answer with any other id is ignored, and leaves the offer open" {
-  with_two_tanks(() => {
+  with_tanks([mild, sharp], () => {
     callback = only(send("sales", blend(7, "a", 100, "0.5")))
     expect field(callback, "id") == "1"
     for id in ["0", "2", "7", "-1", "1.5", `"1"`, "[1]", "18446744073709551617"] {
       expect answer("sales", `{"id":` + id + "}", yes) == []
     }
 
-    expect reserved() == "0 and 0"
+    expect tanks() == [mild, sharp]
     expect field(only(answer("sales", callback, yes)), "result.order") == `"a"`
   })
 }
@@ -198,12 +187,12 @@ test "an empty cellar ends the call" {
 }
 
 test "repeating an order returns its reservation, and can't change it" {
-  with_two_tanks(() => {
+  with_tanks([mild, sharp], () => {
     order = blend(1, "a", 150, "0.3")
     response = answer("sales", only(send("sales", order)), `{"choice":0}`)
     expect send("again", order) == response
     expect field(only(send("again", blend(2, "a", 10, "0.3"))), "error.code") == "6"
-    expect reserved() == "100 and 20"
+    expect tanks() == [mild.reserving(100), sharp.reserving(20)]
   })
 }
 
@@ -211,7 +200,7 @@ test "repeating an order returns its reservation, and can't change it" {
 
 test "accepting a recipe makes a call that needed its oil recalculate, on any connection" {
   rival = each("sales", "export")
-  with_two_tanks(() => {
+  with_tanks([mild, sharp], () => {
     first = only(send("sales", blend(1, "a", 80, "0.8")))
     second = only(send(rival, blend(2, "b", 80, "0.8")))
     expect field(second, "params.recipe.draws") == `[{"tank":"sharp","liters":80}]`
@@ -225,46 +214,46 @@ test "accepting a recipe makes a call that needed its oil recalculate, on any co
 
     // A late yes to the old recipe isn't a yes to the new one.
     expect answer(rival, second, yes) == []
-    expect reserved() == "0 and 80"
+    expect tanks() == [mild, sharp.reserving(80)]
     expect field(only(answer(rival, again, yes)), "id") == "2"
-    expect reserved() == "60 and 100"
+    expect tanks() == [mild.reserving(60), sharp.reserving(100)]
   })
 }
 
 test "an offer that still fits stands, and offers can be answered in any order" {
-  with_two_tanks(() => {
+  with_tanks([mild, sharp], () => {
     callbacks = send("sales", blend(1, "a", 50, "0.8") + blend(2, "b", 50, "0.8"))
     expect callbacks.size == 2
     for callback in callbacks.reversed() {
       expect field(only(answer("sales", callback, yes)), "id") == field(callback, "params.call")
     }
 
-    expect reserved() == "0 and 100"
+    expect tanks() == [mild, sharp.reserving(100)]
   })
 }
 
 test "an agreement that loses a race doesn't carry over to the next offer" {
-  with_two_tanks(() => {
+  with_tanks([mild, sharp], () => {
     small = only(send("sales", blend(1, "a", 10, "0.2")))
     large = only(send("sales", blend(2, "b", 150, "0.3")))
     lines = send("sales", answer_line(small, yes) + answer_line(large, `{"choice":1}`))
     expect lines.map(line => field(line, "method")) == ["", `"withdrawn"`, `"relax"`]
     expect field(lines[2], "params.alternatives.0.target.acidity.max") == "0.30"
-    expect reserved() == "10 and 0"
+    expect tanks() == [mild.reserving(10), sharp]
   })
 }
 
 test "a change to a tank withdraws the offers that drew on it" {
-  with_two_tanks(() => {
+  with_tanks([mild, sharp], () => {
     _ = send("sales", blend(1, "a", 100, "0.5"))
-    expect call("cellar", "set_tank", tank("sharp", 100, "0.95", "5")) == "true"
+    expect set_tank(Tank { ..sharp, acidity: "0.95" }) == "true"
     [_, again] = send("sales", "") else panic("there was no new offer")
     expect field(again, "params.recipe.draws") == draws(60, 40)
   })
 }
 
 test "a recipe whose oil is taken while it's being planned is never offered" {
-  with_two_tanks(() => {
+  with_tanks([mild, sharp], () => {
     first = only(send("sales", blend(1, "a", 80, "0.8")))
     set_disk_fault(:slow(500ms))  // The second order is planned while the first is being saved.
     lines = send("sales", blend(2, "b", 80, "0.8") + answer_line(first, yes))
@@ -274,17 +263,17 @@ test "a recipe whose oil is taken while it's being planned is never offered" {
 }
 
 test "an order that's open twice is reserved once, and both calls return it" {
-  with_two_tanks(() => {
+  with_tanks([mild, sharp], () => {
     order = blend(1, "a", 10, "0.5")
     _ = send("export", order)
     response = only(answer("sales", only(send("sales", order)), yes))
     expect send("export", "").last() == response
-    expect reserved() == "5 and 5"
+    expect tanks() == [mild.reserving(5), sharp.reserving(5)]
   })
 }
 
 test "two acceptances of one order that wait for the same slow disk reserve it once" {
-  with_two_tanks(() => {
+  with_tanks([mild, sharp], () => {
     sellers = ["sales", "export"]
     callbacks = sellers.map(seller => only(send(seller, blend(1, "a", 10, "0.5"))))
     set_disk_fault(:slow(500ms))
@@ -292,12 +281,12 @@ test "two acceptances of one order that wait for the same slow disk reserve it o
       simulate(only: [], () => tasks.map_index(2, i => answer(sellers[i], callbacks[i], yes)))
     expect replies.map(lines => lines.size).sorted() == [1, 2]  // The loser's offer is withdrawn.
     expect replies[0].last() == replies[1].last()
-    expect reserved() == "5 and 5"
+    expect tanks() == [mild.reserving(5), sharp.reserving(5)]
   })
 }
 
 test "a connection can have only so many open orders" {
-  with_two_tanks(() => {
+  with_tanks([mild, sharp], () => {
     orders = List.filled_by(257, i => blend(i, "order{i}", 1, "0.8"))
     errors = send("sales", orders.join("")).filter(line => line.contains(`"error"`))
     expect errors.map(line => (field(line, "id"), field(line, "error.code"))) == [("256", "8")]
@@ -321,7 +310,7 @@ fn buy(connection: Str, order: Str) -> Text {
 }
 
 test "when three clients race for two orders' oil, two get it" {
-  with_two_tanks(() => {
+  with_tanks([mild, sharp], () => {
     responses = simulate(only: [], () => {
       tasks.map_index(3, i => buy("client{i}", blend(1, "order{i}", 80, "0.8")))
     })
@@ -329,29 +318,13 @@ test "when three clients race for two orders' oil, two get it" {
     expect responses.map(line => field(line, "result.recipe.total_cost")).sorted()
       == ["", "400.00", "580.00"]
     expect responses.count(line => field(line, "error.code") == "10") == 1
-    expect reserved() == "60 and 100"
+    expect tanks() == [mild.reserving(60), sharp.reserving(100)]
   })
 }
 
 // ## Poured orders
 
 const a17 = `{"order":"A-17"}`
-
-fn with_mild(scenario: fn()) {
-  with_server(() => {
-    oil = `{"acidity":0.2,"fruitiness":3,"harvest":2026,"cost":8}`
-    expect call("cellar", "set_tank", `{"tank":"mild","liters":1000,"oil":` + oil + "}") == "true"
-    scenario()
-  })
-}
-
-fn expect_mild(liters: Int, taken: Int, cost: Str = "8.00") {
-  expect call("audit", "tanks")
-    == `[{"tank":"mild",`
-      + "\"liters\":{liters},\"reserved\":{taken},"
-      + `"oil":{"acidity":0.20,"fruitiness":3.00,"harvest":2026.00,"cost":`
-      + "{cost}}}]"
-}
 
 // The params of an order that gives only its liters.
 fn any_oil(order: Str, liters: Int) -> Text {
@@ -373,7 +346,7 @@ fn pour_a17(liters: Int) {
 }
 
 test "a poured order can't be ordered again, and every method says that it was poured" {
-  with_mild(() => {
+  with_tanks([mild.holding(1000)], () => {
     pour_a17(400)
     for liters in [400, 50] {
       expect call("sales", "blend", any_oil("A-17", liters)) == "error 12"
@@ -384,14 +357,14 @@ test "a poured order can't be ordered again, and every method says that it was p
     }
 
     expect call("audit", "reservations") == "[]"
-    expect_mild(600, 0)
+    expect tanks() == [mild.holding(600)]
     expect call("cellar", "pour", `{"order":"A-18"}`) == "error 5"
   })
 }
 
 test "a pour is remembered after a crash, and reported even if there's no free oil" {
   is_power_cut = each(false, true)
-  with_mild(() => {
+  with_tanks([mild.holding(1000)], () => {
     pour_a17(1000)
     if is_power_cut { power_loss() } else { kill() }
     start([])
@@ -401,7 +374,7 @@ test "a pour is remembered after a crash, and reported even if there's no free o
 }
 
 test "a pour is reported even on a connection that has no room for another call" {
-  with_mild(() => {
+  with_tanks([mild.holding(1000)], () => {
     pour_a17(400)
     _ = send("sales", List.filled_by(256, i => request(i, "blend", any_oil("B-{i}", 1))).join(""))
     expect call("sales", "blend", any_oil("A-18", 1)) == "error 8"
@@ -410,17 +383,17 @@ test "a pour is reported even on a connection that has no room for another call"
 }
 
 test "two pours of one order that wait for the same slow disk pour it once" {
-  with_mild(() => {
+  with_tanks([mild.holding(1000)], () => {
     reserve_a17(400)
     set_disk_fault(:slow(500ms))
     replies = simulate(only: [], () => tasks.map_index(2, i => call("cellar{i}", "pour", a17)))
     expect replies.sorted() == ["error 12", "true"]
-    expect_mild(600, 0)
+    expect tanks() == [mild.holding(600)]
   })
 }
 
 test "a released or declined order's name is free at once" {
-  with_mild(() => {
+  with_tanks([mild.holding(1000)], () => {
     reserve_a17(400)
     expect call("cellar", "release", a17) == "true"
     expect call("sales", "reservation", a17) == "error 5"
@@ -430,13 +403,13 @@ test "a released or declined order's name is free at once" {
     callback = offer_for("sales", "A-17", 300)
     expect field(callback, "params.recipe.total_cost") == "2400.00"
     _ = answer("sales", callback, yes)
-    expect_mild(1000, 300)
+    expect tanks() == [mild.holding(1000).reserving(300)]
   })
 }
 
 test "a repeat that's sent in one write with the acceptance and the pour isn't offered" {
   liters = each(400, 1000)
-  with_mild(() => {
+  with_tanks([mild.holding(1000)], () => {
     first = offer_for("sales", "A-17", liters)
     repeat = request(2, "blend", any_oil("A-17", liters))
     lines = simulate(
@@ -449,7 +422,7 @@ test "a repeat that's sent in one write with the acceptance and the pour isn't o
     expect field(accepted, "result.order") == `"A-17"` and field(poured, "result") == "true"
     expect field(repeated, "result") == field(accepted, "result")
       or field(repeated, "error.code") == "12"
-    expect_mild(1000 - liters, 0)
+    expect tanks() == [mild.holding(1000 - liters)]
   })
 }
 
@@ -458,14 +431,14 @@ test "a repeat that's sent in one write with the acceptance and the pour isn't o
 fn price(name: Str, cost: Str) -> Text { `{"tank":"` + name + `","cost":` + cost + "}" }
 
 test "a price can be changed after a pour without bringing its oil back" {
-  with_mild(() => {
+  with_tanks([mild.holding(1000)], () => {
     pour_a17(400)
     expect call("office", "set_price", price("mild", "9")) == "true"
-    expect_mild(600, 0, "9.00")
+    expect tanks() == [mild.holding(600).costing("9.00")]
     power_loss()
     close("audit")
     start([])
-    expect_mild(600, 0, "9.00")
+    expect tanks() == [mild.holding(600).costing("9.00")]
 
     callback = offer_for("export", "B-1", 1000)
     expect field(callback, "method") == `"relax"`
@@ -476,7 +449,7 @@ test "a price can be changed after a pour without bringing its oil back" {
 }
 
 test "only a new price withdraws an offer, and a reservation keeps its own" {
-  with_mild(() => {
+  with_tanks([mild.holding(1000)], () => {
     reserve_a17(400)
     callback = offer_for("export", "B-1", 100)
     expect field(callback, "params.recipe.total_cost") == "800.00"
@@ -488,12 +461,12 @@ test "only a new price withdraws an offer, and a reservation keeps its own" {
     expect field(withdrawn, "params.callback") == field(callback, "id")
     expect field(again, "params.recipe.total_cost") == "925.00"
     expect field(call("audit", "reservation", a17), "recipe.total_cost") == "3200.00"
-    expect_mild(1000, 400, "9.25")
+    expect tanks() == [mild.holding(1000).reserving(400).costing("9.25")]
   })
 }
 
 test "a price has to be within its limits, for a known tank, and come with nothing else" {
-  with_mild(() => {
+  with_tanks([mild.holding(1000)], () => {
     expect call("office", "set_price", price("sharp", "9")) == "error 3"
     for params in [
       price("mild", "-1"),
@@ -508,17 +481,17 @@ test "a price has to be within its limits, for a known tank, and come with nothi
       expect call("office", "set_price", params) == "error -32602"
     }
 
-    expect_mild(1000, 0)
+    expect tanks() == [mild.holding(1000)]
     for cost in ["0", "10000"] {
       expect call("office", "set_price", price("mild", cost)) == "true"
-      expect_mild(1000, 0, "{cost}.00")
+      expect tanks() == [mild.holding(1000).costing("{cost}.00")]
     }
   })
 }
 
 test "a price change that races a pour or a release leaves the liters as that does" {
   (method, liters_left) = each(("pour", 600), ("release", 1000))
-  with_mild(() => {
+  with_tanks([mild.holding(1000)], () => {
     reserve_a17(400)
     set_disk_fault(:slow(500ms))
     replies = simulate(only: [], () => {
@@ -529,26 +502,11 @@ test "a price change that races a pour or a release leaves the liters as that do
     })
 
     expect replies == ("true", "true")
-    expect_mild(liters_left, 0, "9.00")
+    expect tanks() == [mild.holding(liters_left).costing("9.00")]
   })
 }
 
 // ## Limits on the draws
-
-fn with_three_tanks(scenario: fn()) {
-  with_server(() => {
-    for (name, oil) in [
-      ("mild", `{"acidity":0.2,"fruitiness":3,"harvest":2026,"cost":8}`),
-      ("sharp", `{"acidity":0.8,"fruitiness":6,"harvest":2025,"cost":5}`),
-      ("old", `{"acidity":0.5,"fruitiness":2,"harvest":2024,"cost":4}`),
-    ] {
-      params = `{"tank":"` + name + `","liters":100,"oil":` + oil + "}"
-      expect call("cellar", "set_tank", params) == "true"
-    }
-
-    scenario()
-  })
-}
 
 // The params of an order whose target has these members.
 fn a17_for(members: Str) -> Text { `{"order":"A-17","target":{` + members + "}}" }
@@ -585,7 +543,7 @@ fn quote(members: Str) -> List<Text> {
 }
 
 test "min_draw makes a draw larger, or leaves its tank out" {
-  with_three_tanks(() => {
+  with_tanks([mild, sharp, aged], () => {
     order = `"liters":100,"acidity":{"max":0.49}`
     expect quote(order) == [`{liters:100,acidity:{max:0.49}} mild 4, old 96 at 416.00`]
     for (least, recipe) in [
@@ -600,14 +558,14 @@ test "min_draw makes a draw larger, or leaves its tank out" {
 }
 
 test "a volume that min_draw rules out gets the largest below it" {
-  with_three_tanks(() => {
+  with_tanks([mild, sharp, aged], () => {
     expect quote(`"liters":110,"min_draw":60`)
       == ["impossible", `{liters:100,min_draw:60} old 100 at 400.00`]
   })
 }
 
 test "a recalculation keeps min_draw, and leaves a tank that has less than that" {
-  with_three_tanks(() => {
+  with_tanks([mild, sharp, aged], () => {
     order = a17_for(`"liters":100,"acidity":{"max":0.49},"min_draw":20`)
     first = only(send("sales", request(1, "blend", order)))
 
@@ -624,7 +582,7 @@ test "a recalculation keeps min_draw, and leaves a tank that has less than that"
 }
 
 test "max_tanks gets the cheapest recipe from that many tanks, and is the last to give way" {
-  with_three_tanks(() => {
+  with_tanks([mild, sharp, aged], () => {
     order = `"liters":100,"acidity":{"max":0.5},"fruitiness":{"min":3.5}`
     ranges = `liters:100,acidity:{max:0.50},fruitiness:{min:3.50}`
     expect quote(order) == ["\{{ranges}} mild 30, sharp 30, old 40 at 550.00"]
@@ -640,7 +598,7 @@ test "max_tanks gets the cheapest recipe from that many tanks, and is the last t
 }
 
 test "choosing more tanks is a relaxation, and an order's limits are saved with it" {
-  with_three_tanks(() => {
+  with_tanks([mild, sharp, aged], () => {
     order = a17_for(`"liters":250,"max_tanks":2`)
     callback = only(send("sales", request(1, "blend", order)))
     raised = `{liters:250,max_tanks:3} mild 50, sharp 100, old 100 at 1300.00`
@@ -666,7 +624,7 @@ test "choosing more tanks is a relaxation, and an order's limits are saved with 
 }
 
 test "min_draw and each_tank are saved too" {
-  with_three_tanks(() => {
+  with_tanks([mild, sharp, aged], () => {
     order = a17_for(`"liters":50,"min_draw":20,"each_tank":{"harvest":{"min":2025}}`)
     reservation = field(buy("sales", request(1, "blend", order)), "result")
     power_loss()
@@ -681,7 +639,7 @@ test "min_draw and each_tank are saved too" {
 }
 
 test "when three clients race for two tanks, nobody gets a draw from what's left in them" {
-  with_two_tanks(() => {
+  with_tanks([mild, sharp], () => {
     responses = simulate(only: [], () => {
       tasks.map_index(3, i => {
         params = a17_for(`"liters":70,"min_draw":40`).replace("A-17", "order{i}")
@@ -692,12 +650,12 @@ test "when three clients race for two tanks, nobody gets a draw from what's left
     expect responses.map(line => field(line, "result.recipe.total_cost")).sorted()
       == ["", "350.00", "560.00"]
     expect responses.count(line => field(line, "error.code") == "13") == 1
-    expect reserved() == "70 and 70"
+    expect tanks() == [mild.reserving(70), sharp.reserving(70)]
   })
 }
 
 test "each_tank keeps out oil that the averages would let in, and never gives way" {
-  with_three_tanks(() => {
+  with_tanks([mild, sharp, aged], () => {
     order = `"liters":100,"acidity":{"max":0.35},"harvest":{"min":2025}`
     label = `,"each_tank":{"harvest":{"min":2025}}`
     expect quote(order)
@@ -718,7 +676,7 @@ test "each_tank keeps out oil that the averages would let in, and never gives wa
 
 test "an order that no tank qualifies for gets error 13, unless another error comes first" {
   members = each(`"liters":100,"each_tank":{"harvest":{"min":2027}}`, `"liters":200,"min_draw":101`)
-  with_three_tanks(() => {
+  with_tanks([mild, sharp, aged], () => {
     order = a17_for(members)
     expect field(only(send("sales", request(1, "blend", order))), "error")
       == `{"code":13,"message":"no free oil fits the order's limits"}`
@@ -739,7 +697,7 @@ test "an order that no tank qualifies for gets error 13, unless another error co
 }
 
 test "a senseless limit on the draws is refused" {
-  with_three_tanks(() => {
+  with_tanks([mild, sharp, aged], () => {
     for limit in [
       `"min_draw":0`,
       `"min_draw":1.5`,
@@ -767,35 +725,12 @@ test "a senseless limit on the draws is refused" {
 }
 
 test "a range's end may still be null, though a limit on the draws may not" {
-  with_three_tanks(() => {
+  with_tanks([mild, sharp, aged], () => {
     expect quote(`"liters":100,"acidity":{"max":null}`) == [`{liters:100} old 100 at 400.00`]
   })
 }
 
 // ## Drawing off
-
-const mild_oil = `{"acidity":0.20,"fruitiness":3.00,"harvest":2026.00,"cost":8.00}`
-const sharp_oil = `{"acidity":0.80,"fruitiness":6.00,"harvest":2025.00,"cost":5.00}`
-
-fn with_mild_and_sharp(scenario: fn()) {
-  with_server(() => {
-    for (name, oil) in [("mild", mild_oil), ("sharp", sharp_oil)] {
-      params = `{"tank":"` + name + `","liters":100,"oil":` + oil + "}"
-      expect call("cellar", "set_tank", params) == "true"
-    }
-
-    scenario()
-  })
-}
-
-// Both tanks also have to hold the oil that they began with.
-fn expect_liters(mild: Int, sharp: Int, sharp_reserved: Int = 0) {
-  expect call("audit", "tanks")
-    == `[{"tank":"mild",`
-      + "\"liters\":{mild},\"reserved\":0,\"oil\":{mild_oil}},"
-      + `{"tank":"sharp",`
-      + "\"liters\":{sharp},\"reserved\":{sharp_reserved},\"oil\":{sharp_oil}}]"
-}
 
 fn outflow(name: Str, liters: Str) -> Text { `{"tank":"` + name + `","liters":` + liters + "}" }
 
@@ -805,34 +740,34 @@ fn draw_off(name: Str, liters: Int, connection: Str = "cellar") -> Text {
 
 test "each draw_off takes its liters from that tank alone, and survives a crash" {
   is_power_cut = each(false, true)
-  with_mild_and_sharp(() => {
+  with_tanks([mild, sharp], () => {
     for left in [85, 70] {
       expect draw_off("mild", 15) == "true"
-      expect_liters(left, 100)
+      expect tanks() == [mild.holding(left), sharp]
     }
 
     if is_power_cut { power_loss() } else { kill() }
     close("audit")
     start([])
-    expect_liters(70, 100)
+    expect tanks() == [mild.holding(70), sharp]
   })
 }
 
 test "drawing off after a pour doesn't bring its oil back" {
-  with_mild_and_sharp(() => {
+  with_tanks([mild, sharp], () => {
     callback = offer_for("sales", "A-17", 40)
     expect terms(callback) == [`{liters:40} sharp 40 at 200.00`]
     _ = answer("sales", callback, yes)
     expect call("cellar", "pour", a17) == "true"
     expect draw_off("sharp", 10) == "true"
-    expect_liters(100, 50)
+    expect tanks() == [mild, sharp.holding(50)]
   })
 }
 
 test "a tank that's drawn empty is still listed, and gives no oil to an order" {
-  with_mild_and_sharp(() => {
+  with_tanks([mild, sharp], () => {
     expect draw_off("mild", 100) == "true"
-    expect_liters(0, 100)
+    expect tanks() == [mild.holding(0), sharp]
     expect quote(`"liters":150`) == ["impossible", `{liters:100} sharp 100 at 500.00`]
     expect draw_off("sharp", 100) == "true"
     expect call("sales", "blend", any_oil("A-17", 150)) == "error 9"
@@ -840,23 +775,23 @@ test "a tank that's drawn empty is still listed, and gives no oil to an order" {
 }
 
 test "reserved oil can't be drawn off until its order is released" {
-  with_mild_and_sharp(() => {
+  with_tanks([mild, sharp], () => {
     reserve_a17(40)
     for (liters, reply) in [(61, "error 4"), (100, "error 4"), (101, "error 14")] {
       expect draw_off("sharp", liters) == reply
     }
 
-    expect_liters(100, 100, sharp_reserved: 40)
+    expect tanks() == [mild, sharp.reserving(40)]
     expect draw_off("sharp", 60) == "true"
-    expect_liters(100, 40, sharp_reserved: 40)
+    expect tanks() == [mild, sharp.holding(40).reserving(40)]
     expect call("cellar", "release", a17) == "true"
     expect draw_off("sharp", 40) == "true"
-    expect_liters(100, 0)
+    expect tanks() == [mild, sharp.holding(0)]
   })
 }
 
 test "a draw_off has to be for whole liters that a known tank holds, and come with nothing else" {
-  with_mild_and_sharp(() => {
+  with_tanks([mild, sharp], () => {
     for liters in ["101", "10000000"] {
       response = only(send("cellar", request(1, "draw_off", outflow("mild", liters))))
       expect field(response, "error") == `{"code":14,"message":"the tank doesn't hold that much"}`
@@ -879,12 +814,12 @@ test "a draw_off has to be for whole liters that a known tank holds, and come wi
       expect call("cellar", "draw_off", params) == "error -32602"
     }
 
-    expect_liters(100, 100)
+    expect tanks() == [mild, sharp]
   })
 }
 
 test "drawing off withdraws an offer only once it no longer fits" {
-  with_mild_and_sharp(() => {
+  with_tanks([mild, sharp], () => {
     callback = offer_for("sales", "A-17", 80)
     expect terms(callback) == [`{liters:80} sharp 80 at 400.00`]
     expect draw_off("sharp", 20) == "true"
@@ -898,7 +833,7 @@ test "drawing off withdraws an offer only once it no longer fits" {
 }
 
 test "a tank that's drawn below an order's min_draw is left out of it" {
-  with_mild_and_sharp(() => {
+  with_tanks([mild, sharp], () => {
     order = `"liters":100,"acidity":{"max":0.7},"min_draw":20`
     expect quote(order)
       == [`{liters:100,acidity:{max:0.70},min_draw:20} mild 20, sharp 80 at 560.00`]
@@ -909,7 +844,7 @@ test "a tank that's drawn below an order's min_draw is left out of it" {
 }
 
 test "when four clients draw 120 liters off a tank of 100, one at a time, 100 get theirs" {
-  with_mild_and_sharp(() => {
+  with_tanks([mild, sharp], () => {
     replies = simulate(only: [], () => {
       tasks.map_index(4, i => {
         send("cellar{i}", request(1, "draw_off", outflow("mild", "1")).repeat(30))
@@ -918,21 +853,21 @@ test "when four clients draw 120 liters off a tank of 100, one at a time, 100 ge
 
     expect replies.sum(lines => lines.count(line => field(line, "result") == "true")) == 100
     expect replies.sum(lines => lines.count(line => field(line, "error.code") == "14")) == 20
-    expect_liters(0, 100)
+    expect tanks() == [mild.holding(0), sharp]
   })
 }
 
 test "when three clients race to draw 40 liters each, the first two get theirs" {
-  with_mild_and_sharp(() => {
+  with_tanks([mild, sharp], () => {
     set_disk_fault(:slow(200ms))
     replies = simulate(only: [], () => tasks.map_index(3, i => draw_off("mild", 40, "cellar{i}")))
     expect replies.sorted() == ["error 14", "true", "true"]
-    expect_liters(20, 100)
+    expect tanks() == [mild.holding(20), sharp]
   })
 }
 
 test "a draw_off and a pour that race both take their liters" {
-  with_mild_and_sharp(() => {
+  with_tanks([mild, sharp], () => {
     reserve_a17(40)
     set_disk_fault(:slow(500ms))
     replies = simulate(only: [], () => {
@@ -940,14 +875,14 @@ test "a draw_off and a pour that race both take their liters" {
     })
 
     expect replies == ("true", "true")
-    expect_liters(100, 50)
+    expect tanks() == [mild, sharp.holding(50)]
   })
 }
 
 // The later one arrives while the earlier is still being saved.
 test "when a draw_off and an acceptance race for the same oil, the first gets it" {
   (draw_delay, accept_delay) = each((0ms, 100ms), (100ms, 0ms))
-  with_mild_and_sharp(() => {
+  with_tanks([mild, sharp], () => {
     callback = offer_for("sales", "A-17", 80)
     set_disk_fault(:slow(500ms))
     (reply, lines) = tasks.all(
@@ -964,11 +899,11 @@ test "when a draw_off and an acceptance race for the same oil, the first gets it
     if draw_delay < accept_delay {
       expect reply == "true"
       expect lines.map(line => field(line, "method")) == [`"withdrawn"`, `"confirm"`]
-      expect_liters(100, 70)
+      expect tanks() == [mild, sharp.holding(70)]
     } else {
       expect reply == "error 4"
       expect field(only(lines), "result.order") == `"A-17"`
-      expect_liters(100, 100, sharp_reserved: 80)
+      expect tanks() == [mild, sharp.reserving(80)]
     }
   })
 }
@@ -981,10 +916,7 @@ type Amount = Int where 1 <= it <= 120
 type Cost = Int where 4 <= it <= 9
 type Index = Int where 0 <= it <= 2
 
-table Source | acidity: Str {
-  mild       | "0.20"
-  sharp      | "0.80"
-}
+type Source = mild | sharp
 
 type Action =
   | order(Seller, Order, Amount)
@@ -1075,8 +1007,9 @@ fn Ledger.end(edit self, method: Str, order: Order) -> Text? {
 
 fn one_order(order: Order) -> Text { `{"order":"` + order.name + `"}` }
 
-fn Ledger.tank_with(self, source: Source, liters: Int) -> Text {
-  tank(source.name, liters, source.acidity, "{@costs[Int(source)]}.00")
+fn Ledger.tank(self, source: Source) -> Tank {
+  at = Int(source)
+  [mild, sharp][at].holding(@liters[at]).reserving(@reserved_in(source)).costing("{@costs[at]}.00")
 }
 
 fn Ledger.act(edit self, id: Int, action: Action) {
@@ -1093,9 +1026,8 @@ fn Ledger.act(edit self, id: Int, action: Action) {
       @poured.add(order.name)
     }
     :fill(source, liters) => {
-      params = @tank_with(source, liters)
       is_enough = liters >= @reserved_in(source)
-      expect call("cellar", "set_tank", params) == if is_enough { "true" } else { "error 4" }
+      expect set_tank(@tank(source).holding(liters)) == if is_enough { "true" } else { "error 4" }
       if is_enough { @liters[Int(source)] = liters }
     }
     :reprice(source, cost) => {
@@ -1114,7 +1046,7 @@ fn Ledger.act(edit self, id: Int, action: Action) {
     }
     :lose_power => {
       power_loss()
-      for connection in ["sales", "export", "cellar"] { close(connection) }
+      for connection in ["sales", "export", "cellar", "audit"] { close(connection) }
       start([])
       self = Ledger { liters: @liters, costs: @costs, recipes: @recipes, poured: @poured }
     }
@@ -1122,13 +1054,9 @@ fn Ledger.act(edit self, id: Int, action: Action) {
 }
 
 fn Ledger.audit(self) {
-  tanks = call("cellar", "tanks")
-  for i, source in Source.all {
-    expect field(tanks, "{i}.liters") == "{@liters[i]}"
-    expect field(tanks, "{i}.reserved") == "{@reserved_in(source)}"
-    expect field(tanks, "{i}.oil") == field(@tank_with(source, @liters[i]), "oil")
-    expect @reserved_in(source) <= @liters[i]
-  }
+  listed = tanks()
+  expect listed == Source.all.map(source => @tank(source))
+  expect listed.all(tank => tank.reserved <= tank.liters)
 
   for order in Order.all {
     saved = call("cellar", "reservation", one_order(order))
@@ -1141,7 +1069,7 @@ fn Ledger.audit(self) {
 }
 
 fn play(actions: [Action]) {
-  with_two_tanks(() => {
+  with_tanks([mild, sharp], () => {
     var ledger = Ledger {}
     for id, action in actions {
       ledger.act(id, action)
@@ -1203,23 +1131,26 @@ test "so does a day with every kind of step" {
 
 // ## Failures
 
+const untouched: List<Tank> = [mild, sharp]
+const half_reserved: List<Tank> = [mild.reserving(50), sharp.reserving(50)]
+
 // `lines` are what the caller heard after accepting 50 liters from each tank.
 fn expect_whole_or_nothing(lines: [Text]) {
   was_confirmed = lines.any(line => field(line, "result") != "")
 
   // A save can outlive its connection, and mustn't land between the two reads below.
   if not was_confirmed {
-    expect reserved() is "50 and 50" | "0 and 0"
+    expect [half_reserved, untouched].has(tanks())
     wait(10s)
   }
 
-  kept = (call("audit", "reservations"), reserved())
-  expect kept == (`["a"]`, "50 and 50") or (kept == ("[]", "0 and 0") and not was_confirmed)
+  kept = (call("audit", "reservations"), tanks())
+  expect kept == (`["a"]`, half_reserved) or (kept == ("[]", untouched) and not was_confirmed)
 }
 
 // This runs many times, with a crash, a power loss or a disk fault at each step in turn.
 test "whatever fails, a recipe is reserved whole or not at all, and a confirmed one is kept" {
-  with_two_tanks(() => {
+  with_tanks([mild, sharp], () => {
     callback = only(send("sales", blend(1, "a", 100, "0.5")))
     expect_whole_or_nothing(simulate(() => answer("sales", callback, yes)))
   })
@@ -1228,30 +1159,24 @@ test "whatever fails, a recipe is reserved whole or not at all, and a confirmed 
 const reset_during_slow_save = "random_fault(step, 1), random_fault(step, 2), random_fault(step, 5), order(3223889472), dice(666)"
 
 test "a recipe is reserved whole if its connection is reset during a slow save" {
-  with_two_tanks(() => {
+  with_tanks([mild, sharp], () => {
     callback = only(send("sales", blend(1, "a", 100, "0.5")))
     lines = simulate(replay: reset_during_slow_save, () => answer("sales", callback, yes))
     expect_whole_or_nothing(lines)
-    expect lines == [] and reserved() == "50 and 50"
+    expect lines == [] and tanks() == [mild.reserving(50), sharp.reserving(50)]
   })
 }
 
 test "whatever fails, an order is released or poured whole or not at all" {
-  (method, liters_left, refusal) = each(("release", "100", "error 5"), ("pour", "50", "error 12"))
-  with_two_tanks(() => {
+  (method, liters_left, refusal) = each(("release", 100, "error 5"), ("pour", 50, "error 12"))
+  with_tanks([mild, sharp], () => {
     _ = buy("sales", blend(1, "a", 100, "0.5"))
     reply = simulate(() => call("cellar", method, `{"order":"a"}`))
 
     wait(10s)  // A save can outlive its connection, and mustn't land between the reads below.
-    tanks = call("audit", "tanks")
-    kept = (
-      call("audit", "reservations"),
-      reserved(),
-      field(tanks, "0.liters"),
-      field(tanks, "1.liters"),
-    )
-    expect kept == ("[]", "0 and 0", liters_left, liters_left)
-      or (kept == (`["a"]`, "50 and 50", "100", "100") and reply != "true")
+    kept = (call("audit", "reservations"), tanks())
+    expect kept == ("[]", untouched.map(tank => tank.holding(liters_left)))
+      or (kept == (`["a"]`, half_reserved) and reply != "true")
 
     said = call("audit", "reservation", `{"order":"a"}`)
     expect if kept.0 == "[]" { said == refusal } else { field(said, "order") == `"a"` }
@@ -1259,50 +1184,50 @@ test "whatever fails, an order is released or poured whole or not at all" {
 }
 
 test "whatever fails, oil is drawn off once or not at all, and a confirmed draw is kept" {
-  with_mild_and_sharp(() => {
+  with_tanks([mild, sharp], () => {
     reply = simulate(() => draw_off("mild", 15))
 
     wait(10s)  // A save can outlive its connection, and mustn't land between the reads below.
-    was_drawn = reply == "true" or field(call("audit", "tanks"), "0.liters") != "100"
-    expect_liters(if was_drawn { 85 } else { 100 }, 100)
+    kept = tanks()
+    expect kept == [mild.holding(85), sharp] or (kept == untouched and reply != "true")
   })
 }
 
 // The second pour may run while the first is still being saved.
 test "whatever fails, error 12 is only sent for a pour that's kept" {
-  with_mild(() => {
+  with_tanks([mild.holding(1000)], () => {
     reserve_a17(400)
     set_disk_fault(:slow(500ms))
     replies = simulate(() => tasks.map_index(2, i => call("cellar{i}", "pour", a17)))
     power_loss()
     set_disk_fault(:ok)
     start([])
-    if replies.has("error 12") { expect_mild(600, 0) }
+    if replies.has("error 12") { expect tanks() == [mild.holding(600)] }
   })
 }
 
 test "an accepted recipe that can't be saved ends its call with an error" {
-  with_two_tanks(() => {
+  with_tanks([mild, sharp], () => {
     callback = only(send("sales", blend(1, "a", 100, "0.5")))
     set_disk_fault(:full)
     expect field(only(answer("sales", callback, yes)), "error.code") == "1"
-    expect reserved() == "0 and 0"
+    expect tanks() == [mild, sharp]
   })
 }
 
 test "a reservation survives a power failure" {
-  with_two_tanks(() => {
+  with_tanks([mild, sharp], () => {
     order = blend(1, "a", 100, "0.5")
     response = buy("before", order)
     power_loss()
     start([])
     expect send("after", order) == [response]
-    expect reserved() == "50 and 50"
+    expect tanks() == [mild.reserving(50), sharp.reserving(50)]
   })
 }
 
 test "a shutdown waits for a reservation that's being saved, but not for an unanswered offer" {
-  with_two_tanks(() => {
+  with_tanks([mild, sharp], () => {
     _ = send("export", blend(1, "b", 10, "0.5"))
     callback = only(send("sales", blend(1, "a", 100, "0.5")))
     set_disk_fault(:slow(500ms))
@@ -1341,11 +1266,11 @@ test "a line that isn't a message closes the connection, and the lines after it 
     (`{"jsonrpc":"2.0","id":1,"result":{"accept":true},"error":{}}`, "-32600"),
   )
   with_server(() => {
-    next = request(1, "set_tank", tank("mild", 500, "0.2", "6"))
+    next = request(1, "set_tank", mild.params())
     reply = write_bytes("stranger", "{line}\n{next}", 1s)
     expect field(reply.bytes().utf8_lossy(), "error.code") == code
     expect reply.is_closed()
-    expect call("sales", "tanks") == "[]"
+    expect tanks() == []
   })
 }
 
@@ -1356,12 +1281,12 @@ test "a line that's too long is refused" {
 }
 
 test "an offer waits for its answer, until the connection has been silent for an hour" {
-  (silence, is_closed, taken) = each((59m, false, "50 and 50"), (65m, true, "0 and 0"))
-  with_two_tanks(() => {
+  (silence, is_closed, taken) = each((59m, false, 50), (65m, true, 0))
+  with_tanks([mild, sharp], () => {
     callback = only(send("sales", blend(1, "a", 100, "0.5")))
     wait(silence, jumps: 10)
     expect write_bytes("sales", answer_line(callback, yes), 1s).is_closed() == is_closed
-    expect reserved() == taken
+    expect tanks() == [mild.reserving(taken), sharp.reserving(taken)]
   })
 }
 
