@@ -38,7 +38,7 @@ test "a call that's being planned during its order's pour gets no offer"
   liters = each(40, 100)  // The second leaves no free oil.
   change(state => state.set_tank("mild", 100, mild))
   var calls = Calls.new()
-  calls.hear(client.blend(1, "a", liters, "1"))
+  calls.hear(client.blend(1, "a", liters, `"acidity":{"max":1}`))
   pour_elsewhere("a", liters)
   finish_plans()
   calls.catch_up()
@@ -82,7 +82,8 @@ fn Session.act(edit self, id: Int, step: Step) {
   match step {
     :order(order, wants_all) => {
       @open_orders["{id}"] = order
-      @calls.hear(client.blend(id, order.name, if wants_all { 100 } else { 50 }, "1"))
+      liters = if wants_all { 100 } else { 50 }
+      @calls.hear(client.blend(id, order.name, liters, `"acidity":{"max":1}`))
     }
     :start_plan => if next_plan() is some(plan) { @started.push_back(plan) }
     :finish_plan => if @started.pop_front() is some(plan) { Planner.finish(plan) }

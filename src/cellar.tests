@@ -1,5 +1,5 @@
 // The tanks that the scenes start with, and what the server then says of them.
-import ./client { call, field, items }
+import ./client { call, field, items, unquoted }
 import ./main { with_server }
 
 // The levels are text, so that a test sees just what's sent.
@@ -46,11 +46,11 @@ pub fn with_tanks(first_tanks: [Tank], scene: fn()) {
   })
 }
 
-// Asks on the connection named "audit". The reply has to hold these tanks' fields and no others.
+// The tanks in order of name, as the connection "audit" is told. The reply may hold nothing else.
 pub fn tanks() -> List<Tank> {
   reply = call("audit", "tanks")
   found = items(reply).map(tank => Tank {
-    name: field(tank, "tank").trim_chars(`"`),
+    name: unquoted(field(tank, "tank")),
     acidity: field(tank, "oil.acidity"),
     fruitiness: field(tank, "oil.fruitiness"),
     harvest: field(tank, "oil.harvest"),

@@ -4,7 +4,11 @@ import server/scenarios {
   checkpoint, close, kill, power_loss, send_sigterm, set_disk_fault, start, wait, write_bytes,
 }
 import ./cellar { aged, mild, set_tank, sharp, Tank, tanks, with_tanks }
-import ./client { answer, answer_line, blend, call, field, only, request, send }
+import ./client {
+  answer, answer_line, ask, blend, brief, buy, call, call_for, choice, draw_off, draw_off_params,
+  draws, field, no, only, price_params, quote, request, reserve, send, set_price, terms, unquoted,
+  yes,
+}
 
 with scenarios
 
@@ -58,36 +62,27 @@ test "a tank can be removed, and what isn't there is reported" {
     expect call("cellar", "remove_tank", `{"tank":"mild"}`) == "error 3"
     expect call("sales", "reservations") == "[]"
     for method in ["reservation", "release", "pour"] {
-      expect call("sales", method, `{"order":"a"}`) == "error 5"
+      expect call_for("sales", method, "a") == "error 5"
     }
   })
 }
 
 // ## One order
 
-const yes = `{"accept":true}`
-
-fn draws(from_mild: Int, from_sharp: Int) -> Text {
-  `[{"tank":"mild","liters":`
-    + "{from_mild}"
-    + `},{"tank":"sharp","liters":`
-    + "{from_sharp}"
-    + "}]"
-}
-
 test "a recipe is offered by callback, and accepting it reserves its oil" {
   with_tanks([mild, sharp], () => {
-    callback = only(send("sales", blend(7, "a", 100, "0.5")))
+    callback = only(send("sales", blend(7, "a", 100, `"acidity":{"max":0.5}`)))
     expect field(callback, "method") == `"confirm"`
     expect field(callback, "params.call") == "7"
-    expect field(callback, "params.recipe.draws") == draws(50, 50)
+    expect field(callback, "params.recipe.draws")
+      == `[{"tank":"mild","liters":50},{"tank":"sharp","liters":50}]`
     expect tanks() == [mild, sharp]
 
     response = only(answer("sales", callback, yes))
     expect field(response, "id") == "7"
     expect field(response, "result.is_relaxed") == "false"
     expect field(response, "result.recipe") == field(callback, "params.recipe")
-    expect call("audit", "reservation", `{"order":"a"}`) == field(response, "result")
+    expect call_for("audit", "reservation", "a") == field(response, "result")
     expect call("audit", "reservations") == `["a"]`
 
     expect answer("sales", callback, yes) == []
@@ -98,23 +93,23 @@ test "a recipe is offered by callback, and accepting it reserves its oil" {
 test "a reservation ends by being released or poured" {
   (method, liters_left) = each(("release", 100), ("pour", 50))
   with_tanks([mild, sharp], () => {
-    _ = answer("sales", only(send("sales", blend(1, "a", 100, "0.5"))), yes)
+    reserve(blend(1, "a", 100, `"acidity":{"max":0.5}`))
     expect call("cellar", "remove_tank", `{"tank":"mild"}`) == "error 4"
-    expect call("cellar", method, `{"order":"a"}`) == "true"
+    expect call_for("cellar", method, "a") == "true"
     expect tanks() == [mild.holding(liters_left), sharp.holding(liters_left)]
   })
 }
 
 test "an order that can't be met gets the alternative that the caller chooses" {
-  (choice, liters, acidity, from_sharp) = each((0, "120", "0.30", 20), (1, "150", "0.40", 50))
+  (index, liters, acidity, from_sharp) = each((0, "120", "0.30", 20), (1, "150", "0.40", 50))
   with_tanks([mild, sharp], () => {
-    callback = only(send("sales", blend(1, "a", 150, "0.3")))
+    callback = only(send("sales", blend(1, "a", 150, `"acidity":{"max":0.3}`)))
     expect field(callback, "method") == `"relax"`
     expect field(callback, "params.reason") == `"impossible"`
 
-    response = only(answer("sales", callback, `{"choice":` + "{choice}}"))
+    response = only(answer("sales", callback, choice(index)))
     expect field(response, "result.is_relaxed") == "true"
-    expect field(response, "result.recipe") == field(callback, "params.alternatives.{choice}")
+    expect field(response, "result.recipe") == field(callback, "params.alternatives.{index}")
     expect field(response, "result.recipe.target.liters") == liters
     expect field(response, "result.recipe.target.acidity.max") == acidity
     expect tanks() == [mild.reserving(100), sharp.reserving(from_sharp)]
@@ -123,7 +118,7 @@ test "an order that can't be met gets the alternative that the caller chooses" {
 
 test "nothing but a choice agrees to a relaxed target" {
   (result, code) = each(
-    (`{"accept":false}`, "10"),
+    (no, "10"),
     (yes, "11"),
     (`{"choice":2}`, "11"),
     (`{"choice":-1}`, "11"),
@@ -133,7 +128,7 @@ test "nothing but a choice agrees to a relaxed target" {
     ("null", "11"),
   )
   with_tanks([mild, sharp], () => {
-    callback = only(send("sales", blend(1, "a", 150, "0.3")))
+    callback = only(send("sales", blend(1, "a", 150, `"acidity":{"max":0.3}`)))
     expect field(only(answer("sales", callback, result)), "error.code") == code
     expect tanks() == [mild, sharp]
   })
@@ -141,12 +136,12 @@ test "nothing but a choice agrees to a relaxed target" {
 
 test "an error declines an offer, and so does leaving, and nobody else can answer it" {
   with_tanks([mild, sharp], () => {
-    first = only(send("sales", blend(1, "a", 100, "0.5")))
+    first = only(send("sales", blend(1, "a", 100, `"acidity":{"max":0.5}`)))
     expect answer("stranger", first, yes) == []
     error = `{"jsonrpc":"2.0","id":` + field(first, "id") + `,"error":{"code":-32601}}` + "\n"
     expect field(only(send("sales", error)), "error.code") == "10"
 
-    second = only(send("sales", blend(2, "a", 100, "0.5")))
+    second = only(send("sales", blend(2, "a", 100, `"acidity":{"max":0.5}`)))
     close("sales")
     expect answer("sales", second, yes) == []
     expect tanks() == [mild, sharp]
@@ -155,7 +150,7 @@ test "an error declines an offer, and so does leaving, and nobody else can answe
 
 test "an answer with any other id is ignored, and leaves the offer open" {
   with_tanks([mild, sharp], () => {
-    callback = only(send("sales", blend(7, "a", 100, "0.5")))
+    callback = only(send("sales", blend(7, "a", 100, `"acidity":{"max":0.5}`)))
     expect field(callback, "id") == "1"
     for id in ["0", "2", "7", "-1", "1.5", `"1"`, "[1]", "18446744073709551617"] {
       expect answer("sales", `{"id":` + id + "}", yes) == []
@@ -182,16 +177,18 @@ test "a misspelled or senseless limit is refused" {
 
 test "an empty cellar ends the call" {
   with_server(() => {
-    expect field(only(send("sales", blend(1, "a", 1, "0.5"))), "error.code") == "9"
+    expect field(only(send("sales", blend(1, "a", 1, `"acidity":{"max":0.5}`))), "error.code")
+      == "9"
   })
 }
 
 test "repeating an order returns its reservation, and can't change it" {
   with_tanks([mild, sharp], () => {
-    order = blend(1, "a", 150, "0.3")
-    response = answer("sales", only(send("sales", order)), `{"choice":0}`)
+    order = blend(1, "a", 150, `"acidity":{"max":0.3}`)
+    response = answer("sales", only(send("sales", order)), choice(0))
     expect send("again", order) == response
-    expect field(only(send("again", blend(2, "a", 10, "0.3"))), "error.code") == "6"
+    expect field(only(send("again", blend(2, "a", 10, `"acidity":{"max":0.3}`))), "error.code")
+      == "6"
     expect tanks() == [mild.reserving(100), sharp.reserving(20)]
   })
 }
@@ -201,16 +198,16 @@ test "repeating an order returns its reservation, and can't change it" {
 test "accepting a recipe makes a call that needed its oil recalculate, on any connection" {
   rival = each("sales", "export")
   with_tanks([mild, sharp], () => {
-    first = only(send("sales", blend(1, "a", 80, "0.8")))
-    second = only(send(rival, blend(2, "b", 80, "0.8")))
-    expect field(second, "params.recipe.draws") == `[{"tank":"sharp","liters":80}]`
+    first = only(send("sales", blend(1, "a", 80, `"acidity":{"max":0.8}`)))
+    second = only(send(rival, blend(2, "b", 80, `"acidity":{"max":0.8}`)))
+    expect draws(field(second, "params.recipe")) == "sharp 80"
 
     lines = answer("sales", first, yes) + send(rival, "")
     [response, withdrawn, again] = lines else panic("the rival wasn't called back")
     expect field(response, "result.order") == `"a"`
     expect field(withdrawn, "method") == `"withdrawn"`
     expect field(withdrawn, "params.callback") == field(second, "id")
-    expect field(again, "params.recipe.draws") == draws(60, 20)
+    expect draws(field(again, "params.recipe")) == "mild 60, sharp 20"
 
     // A late yes to the old recipe isn't a yes to the new one.
     expect answer(rival, second, yes) == []
@@ -222,7 +219,10 @@ test "accepting a recipe makes a call that needed its oil recalculate, on any co
 
 test "an offer that still fits stands, and offers can be answered in any order" {
   with_tanks([mild, sharp], () => {
-    callbacks = send("sales", blend(1, "a", 50, "0.8") + blend(2, "b", 50, "0.8"))
+    callbacks = send(
+      "sales",
+      blend(1, "a", 50, `"acidity":{"max":0.8}`) + blend(2, "b", 50, `"acidity":{"max":0.8}`),
+    )
     expect callbacks.size == 2
     for callback in callbacks.reversed() {
       expect field(only(answer("sales", callback, yes)), "id") == field(callback, "params.call")
@@ -234,9 +234,9 @@ test "an offer that still fits stands, and offers can be answered in any order" 
 
 test "an agreement that loses a race doesn't carry over to the next offer" {
   with_tanks([mild, sharp], () => {
-    small = only(send("sales", blend(1, "a", 10, "0.2")))
-    large = only(send("sales", blend(2, "b", 150, "0.3")))
-    lines = send("sales", answer_line(small, yes) + answer_line(large, `{"choice":1}`))
+    small = only(send("sales", blend(1, "a", 10, `"acidity":{"max":0.2}`)))
+    large = only(send("sales", blend(2, "b", 150, `"acidity":{"max":0.3}`)))
+    lines = send("sales", answer_line(small, yes) + answer_line(large, choice(1)))
     expect lines.map(line => field(line, "method")) == ["", `"withdrawn"`, `"relax"`]
     expect field(lines[2], "params.alternatives.0.target.acidity.max") == "0.30"
     expect tanks() == [mild.reserving(10), sharp]
@@ -245,26 +245,26 @@ test "an agreement that loses a race doesn't carry over to the next offer" {
 
 test "a change to a tank withdraws the offers that drew on it" {
   with_tanks([mild, sharp], () => {
-    _ = send("sales", blend(1, "a", 100, "0.5"))
+    _ = send("sales", blend(1, "a", 100, `"acidity":{"max":0.5}`))
     expect set_tank(Tank { ..sharp, acidity: "0.95" }) == "true"
     [_, again] = send("sales", "") else panic("there was no new offer")
-    expect field(again, "params.recipe.draws") == draws(60, 40)
+    expect draws(field(again, "params.recipe")) == "mild 60, sharp 40"
   })
 }
 
 test "a recipe whose oil is taken while it's being planned is never offered" {
   with_tanks([mild, sharp], () => {
-    first = only(send("sales", blend(1, "a", 80, "0.8")))
+    first = only(send("sales", blend(1, "a", 80, `"acidity":{"max":0.8}`)))
     set_disk_fault(:slow(500ms))  // The second order is planned while the first is being saved.
-    lines = send("sales", blend(2, "b", 80, "0.8") + answer_line(first, yes))
+    lines = send("sales", blend(2, "b", 80, `"acidity":{"max":0.8}`) + answer_line(first, yes))
     expect lines.map(line => field(line, "method")) == ["", `"confirm"`]
-    expect field(lines[1], "params.recipe.draws") == draws(60, 20)
+    expect draws(field(lines[1], "params.recipe")) == "mild 60, sharp 20"
   })
 }
 
 test "an order that's open twice is reserved once, and both calls return it" {
   with_tanks([mild, sharp], () => {
-    order = blend(1, "a", 10, "0.5")
+    order = blend(1, "a", 10, `"acidity":{"max":0.5}`)
     _ = send("export", order)
     response = only(answer("sales", only(send("sales", order)), yes))
     expect send("export", "").last() == response
@@ -275,7 +275,8 @@ test "an order that's open twice is reserved once, and both calls return it" {
 test "two acceptances of one order that wait for the same slow disk reserve it once" {
   with_tanks([mild, sharp], () => {
     sellers = ["sales", "export"]
-    callbacks = sellers.map(seller => only(send(seller, blend(1, "a", 10, "0.5"))))
+    callbacks =
+      sellers.map(seller => only(send(seller, blend(1, "a", 10, `"acidity":{"max":0.5}`))))
     set_disk_fault(:slow(500ms))
     replies =
       simulate(only: [], () => tasks.map_index(2, i => answer(sellers[i], callbacks[i], yes)))
@@ -287,32 +288,16 @@ test "two acceptances of one order that wait for the same slow disk reserve it o
 
 test "a connection can have only so many open orders" {
   with_tanks([mild, sharp], () => {
-    orders = List.filled_by(257, i => blend(i, "order{i}", 1, "0.8"))
+    orders = List.filled_by(257, i => blend(i, "order{i}", 1, `"acidity":{"max":0.8}`))
     errors = send("sales", orders.join("")).filter(line => line.contains(`"error"`))
     expect errors.map(line => (field(line, "id"), field(line, "error.code"))) == [("256", "8")]
   })
 }
 
-// Accepts each recipe as ordered, and declines the rest. Returns the call's response.
-fn buy(connection: Str, order: Str) -> Text {
-  var lines = send(connection, order)
-  for _ in 0..10 {
-    last = lines.last() else ""
-    lines = match field(last, "method") {
-      `"confirm"` => answer(connection, last, yes)
-      `"relax"` => answer(connection, last, `{"accept":false}`)
-      "" if last != "" => return last
-      else => send(connection, "")
-    }
-  }
-
-  "no response"
-}
-
 test "when three clients race for two orders' oil, two get it" {
   with_tanks([mild, sharp], () => {
     responses = simulate(only: [], () => {
-      tasks.map_index(3, i => buy("client{i}", blend(1, "order{i}", 80, "0.8")))
+      tasks.map_index(3, i => buy("client{i}", blend(1, "order{i}", 80, `"acidity":{"max":0.8}`)))
     })
 
     expect responses.map(line => field(line, "result.recipe.total_cost")).sorted()
@@ -324,69 +309,50 @@ test "when three clients race for two orders' oil, two get it" {
 
 // ## Poured orders
 
-const a17 = `{"order":"A-17"}`
-
-// The params of an order that gives only its liters.
-fn any_oil(order: Str, liters: Int) -> Text {
-  `{"order":"` + order + `","target":{"liters":` + "{liters}}}"
-}
-
-fn offer_for(connection: Str, order: Str, liters: Int) -> Text {
-  only(send(connection, request(1, "blend", any_oil(order, liters))))
-}
-
-fn reserve_a17(liters: Int) {
-  response = only(answer("sales", offer_for("sales", "A-17", liters), yes))
-  expect field(response, "result.order") == `"A-17"`
-}
-
-fn pour_a17(liters: Int) {
-  reserve_a17(liters)
-  expect call("cellar", "pour", a17) == "true"
-}
-
 test "a poured order can't be ordered again, and every method says that it was poured" {
   with_tanks([mild.holding(1000)], () => {
-    pour_a17(400)
-    for liters in [400, 50] {
-      expect call("sales", "blend", any_oil("A-17", liters)) == "error 12"
-    }
+    reserve(blend(1, "A-17", 400))
+    expect call_for("cellar", "pour", "A-17") == "true"
+    for liters in [400, 50] { expect ask("sales", blend(1, "A-17", liters)) == "error 12" }
 
     for method in ["pour", "release", "reservation"] {
-      expect call("sales", method, a17) == "error 12"
+      expect call_for("sales", method, "A-17") == "error 12"
     }
 
     expect call("audit", "reservations") == "[]"
     expect tanks() == [mild.holding(600)]
-    expect call("cellar", "pour", `{"order":"A-18"}`) == "error 5"
+    expect call_for("cellar", "pour", "A-18") == "error 5"
   })
 }
 
 test "a pour is remembered after a crash, and reported even if there's no free oil" {
   is_power_cut = each(false, true)
   with_tanks([mild.holding(1000)], () => {
-    pour_a17(1000)
+    reserve(blend(1, "A-17", 1000))
+    expect call_for("cellar", "pour", "A-17") == "true"
     if is_power_cut { power_loss() } else { kill() }
     start([])
-    expect call("after", "blend", any_oil("A-17", 1000)) == "error 12"
-    expect call("after", "blend", any_oil("A-18", 1000)) == "error 9"
+    expect ask("after", blend(1, "A-17", 1000)) == "error 12"
+    expect ask("after", blend(1, "A-18", 1000)) == "error 9"
   })
 }
 
 test "a pour is reported even on a connection that has no room for another call" {
   with_tanks([mild.holding(1000)], () => {
-    pour_a17(400)
-    _ = send("sales", List.filled_by(256, i => request(i, "blend", any_oil("B-{i}", 1))).join(""))
-    expect call("sales", "blend", any_oil("A-18", 1)) == "error 8"
-    expect call("sales", "blend", any_oil("A-17", 1)) == "error 12"
+    reserve(blend(1, "A-17", 400))
+    expect call_for("cellar", "pour", "A-17") == "true"
+    _ = send("sales", List.filled_by(256, i => blend(i, "B-{i}", 1)).join(""))
+    expect ask("sales", blend(1, "A-18", 1)) == "error 8"
+    expect ask("sales", blend(1, "A-17", 1)) == "error 12"
   })
 }
 
 test "two pours of one order that wait for the same slow disk pour it once" {
   with_tanks([mild.holding(1000)], () => {
-    reserve_a17(400)
+    reserve(blend(1, "A-17", 400))
     set_disk_fault(:slow(500ms))
-    replies = simulate(only: [], () => tasks.map_index(2, i => call("cellar{i}", "pour", a17)))
+    replies =
+      simulate(only: [], () => tasks.map_index(2, i => call_for("cellar{i}", "pour", "A-17")))
     expect replies.sorted() == ["error 12", "true"]
     expect tanks() == [mild.holding(600)]
   })
@@ -394,13 +360,13 @@ test "two pours of one order that wait for the same slow disk pour it once" {
 
 test "a released or declined order's name is free at once" {
   with_tanks([mild.holding(1000)], () => {
-    reserve_a17(400)
-    expect call("cellar", "release", a17) == "true"
-    expect call("sales", "reservation", a17) == "error 5"
-    declined = only(answer("sales", offer_for("sales", "A-17", 200), `{"accept":false}`))
+    reserve(blend(1, "A-17", 400))
+    expect call_for("cellar", "release", "A-17") == "true"
+    expect call_for("sales", "reservation", "A-17") == "error 5"
+    declined = only(answer("sales", only(send("sales", blend(1, "A-17", 200))), no))
     expect field(declined, "error.code") == "10"
 
-    callback = offer_for("sales", "A-17", 300)
+    callback = only(send("sales", blend(1, "A-17", 300)))
     expect field(callback, "params.recipe.total_cost") == "2400.00"
     _ = answer("sales", callback, yes)
     expect tanks() == [mild.holding(1000).reserving(300)]
@@ -410,12 +376,10 @@ test "a released or declined order's name is free at once" {
 test "a repeat that's sent in one write with the acceptance and the pour isn't offered" {
   liters = each(400, 1000)
   with_tanks([mild.holding(1000)], () => {
-    first = offer_for("sales", "A-17", liters)
-    repeat = request(2, "blend", any_oil("A-17", liters))
-    lines = simulate(
-      only: [],
-      () => send("sales", repeat + answer_line(first, yes) + request(3, "pour", a17)),
-    )
+    first = only(send("sales", blend(1, "A-17", liters)))
+    repeat = blend(2, "A-17", liters)
+    pour = request(3, "pour", `{"order":"A-17"}`)
+    lines = simulate(only: [], () => send("sales", repeat + answer_line(first, yes) + pour))
     expect lines.map(line => field(line, "method")) == ["", "", ""]
 
     [accepted, repeated, poured] = lines.sorted() else panic("each call gets one response")
@@ -428,19 +392,18 @@ test "a repeat that's sent in one write with the acceptance and the pour isn't o
 
 // ## Prices
 
-fn price(name: Str, cost: Str) -> Text { `{"tank":"` + name + `","cost":` + cost + "}" }
-
 test "a price can be changed after a pour without bringing its oil back" {
   with_tanks([mild.holding(1000)], () => {
-    pour_a17(400)
-    expect call("office", "set_price", price("mild", "9")) == "true"
+    reserve(blend(1, "A-17", 400))
+    expect call_for("cellar", "pour", "A-17") == "true"
+    expect set_price("mild", "9") == "true"
     expect tanks() == [mild.holding(600).costing("9.00")]
     power_loss()
     close("audit")
     start([])
     expect tanks() == [mild.holding(600).costing("9.00")]
 
-    callback = offer_for("export", "B-1", 1000)
+    callback = only(send("export", blend(1, "B-1", 1000)))
     expect field(callback, "method") == `"relax"`
     expect field(callback, "params.alternatives.0.target.liters") == "600"
     expect field(callback, "params.alternatives.0.total_cost") == "5400.00"
@@ -450,40 +413,40 @@ test "a price can be changed after a pour without bringing its oil back" {
 
 test "only a new price withdraws an offer, and a reservation keeps its own" {
   with_tanks([mild.holding(1000)], () => {
-    reserve_a17(400)
-    callback = offer_for("export", "B-1", 100)
+    reserve(blend(1, "A-17", 400))
+    callback = only(send("export", blend(1, "B-1", 100)))
     expect field(callback, "params.recipe.total_cost") == "800.00"
-    expect call("office", "set_price", price("mild", "8")) == "true"
+    expect set_price("mild", "8") == "true"
     expect send("export", "") == []
 
-    expect call("office", "set_price", price("mild", "9.25")) == "true"
+    expect set_price("mild", "9.25") == "true"
     [withdrawn, again] = send("export", "") else panic("there was no new offer")
     expect field(withdrawn, "params.callback") == field(callback, "id")
     expect field(again, "params.recipe.total_cost") == "925.00"
-    expect field(call("audit", "reservation", a17), "recipe.total_cost") == "3200.00"
+    expect field(call_for("audit", "reservation", "A-17"), "recipe.total_cost") == "3200.00"
     expect tanks() == [mild.holding(1000).reserving(400).costing("9.25")]
   })
 }
 
 test "a price has to be within its limits, for a known tank, and come with nothing else" {
   with_tanks([mild.holding(1000)], () => {
-    expect call("office", "set_price", price("sharp", "9")) == "error 3"
+    expect set_price("sharp", "9") == "error 3"
     for params in [
-      price("mild", "-1"),
-      price("mild", "8.005"),
-      price("mild", "10000.01"),
-      price("mild", "null"),
-      price("a b", "9"),
+      price_params("mild", "-1"),
+      price_params("mild", "8.005"),
+      price_params("mild", "10000.01"),
+      price_params("mild", "null"),
+      price_params("a b", "9"),
       `{"tank":"mild"}`,
       `{"cost":9}`,
       `{"tank":"mild","cost":9,"liters":500}`,
     ] {
-      expect call("office", "set_price", params) == "error -32602"
+      expect call("cellar", "set_price", params) == "error -32602"
     }
 
     expect tanks() == [mild.holding(1000)]
     for cost in ["0", "10000"] {
-      expect call("office", "set_price", price("mild", cost)) == "true"
+      expect set_price("mild", cost) == "true"
       expect tanks() == [mild.holding(1000).costing("{cost}.00")]
     }
   })
@@ -492,13 +455,10 @@ test "a price has to be within its limits, for a known tank, and come with nothi
 test "a price change that races a pour or a release leaves the liters as that does" {
   (method, liters_left) = each(("pour", 600), ("release", 1000))
   with_tanks([mild.holding(1000)], () => {
-    reserve_a17(400)
+    reserve(blend(1, "A-17", 400))
     set_disk_fault(:slow(500ms))
     replies = simulate(only: [], () => {
-      tasks.all(
-        () => call("cellar", method, a17),
-        () => call("office", "set_price", price("mild", "9")),
-      )
+      tasks.all(() => call_for("cellar", method, "A-17"), () => set_price("mild", "9", "office"))
     })
 
     expect replies == ("true", "true")
@@ -508,50 +468,17 @@ test "a price change that races a pour or a release leaves the liters as that do
 
 // ## Limits on the draws
 
-// The params of an order whose target has these members.
-fn a17_for(members: Str) -> Text { `{"order":"A-17","target":{` + members + "}}" }
-
-// A recipe's target, less its empty ranges and its quotes, and then its draws and its cost.
-fn brief(recipe: Str) -> Text {
-  var target = field(recipe, "target").replace(`"`, "")
-  for name in ["acidity", "fruitiness", "harvest", "cost"] {
-    target = target.replace(",{name}:\{}", "").replace("{name}:\{},", "").replace("{name}:\{}", "")
-  }
-
-  taken = ["mild", "sharp", "old"].flat_map(name => {
-    ["draws.0", "draws.1", "draws.2"]
-      .filter(draw => field(recipe, "{draw}.tank") == "\"{name}\"")
-      .map(draw => "{name} {field(recipe, "{draw}.liters")}")
-  })
-
-  "{target} {taken.join(", ")} at {field(recipe, "total_cost")}"
-}
-
-// A `confirm`'s recipe, or a `relax`'s reason and then its alternatives.
-fn terms(callback: Str) -> List<Text> {
-  if field(callback, "method") == `"confirm"` { return [brief(field(callback, "params.recipe"))] }
-  alternatives = List.filled_by(7, i => field(callback, "params.alternatives.{i}"))
-  [field(callback, "params.reason").replace(`"`, "")]
-    + alternatives.filter(recipe => recipe != "").map(recipe => brief(recipe))
-}
-
-// Orders, and declines the offer.
-fn quote(members: Str) -> List<Text> {
-  callback = only(send("sales", request(1, "blend", a17_for(members))))
-  expect field(only(answer("sales", callback, `{"accept":false}`)), "error.code") == "10"
-  terms(callback)
-}
-
 test "min_draw makes a draw larger, or leaves its tank out" {
   with_tanks([mild, sharp, aged], () => {
-    order = `"liters":100,"acidity":{"max":0.49}`
-    expect quote(order) == [`{liters:100,acidity:{max:0.49}} mild 4, old 96 at 416.00`]
+    limits = `"acidity":{"max":0.49}`
+    expect quote(blend(1, "A-17", 100, limits))
+      == [`{liters:100,acidity:{max:0.49}} mild 4, old 96 at 416.00`]
     for (least, recipe) in [
       (20, "mild 20, old 80 at 480.00"),
       (50, "mild 50, old 50 at 600.00"),
       (51, "mild 100 at 800.00"),
     ] {
-      expect quote("{order},\"min_draw\":{least}")
+      expect quote(blend(1, "A-17", 100, "{limits},\"min_draw\":{least}"))
         == [`{liters:100,acidity:{max:0.49},min_draw:` + "{least}} {recipe}"]
     }
   })
@@ -559,18 +486,18 @@ test "min_draw makes a draw larger, or leaves its tank out" {
 
 test "a volume that min_draw rules out gets the largest below it" {
   with_tanks([mild, sharp, aged], () => {
-    expect quote(`"liters":110,"min_draw":60`)
+    expect quote(blend(1, "A-17", 110, `"min_draw":60`))
       == ["impossible", `{liters:100,min_draw:60} old 100 at 400.00`]
   })
 }
 
 test "a recalculation keeps min_draw, and leaves a tank that has less than that" {
   with_tanks([mild, sharp, aged], () => {
-    order = a17_for(`"liters":100,"acidity":{"max":0.49},"min_draw":20`)
-    first = only(send("sales", request(1, "blend", order)))
+    order = blend(1, "A-17", 100, `"acidity":{"max":0.49},"min_draw":20`)
+    first = only(send("sales", order))
 
-    rival = `{"order":"B-1","target":{"liters":85,"each_tank":{"harvest":{"min":2026}}}}`
-    response = only(answer("export", only(send("export", request(1, "blend", rival))), yes))
+    rival = blend(1, "B-1", 85, `"each_tank":{"harvest":{"min":2026}}`)
+    response = only(answer("export", only(send("export", rival)), yes))
     expect brief(field(response, "result.recipe"))
       == `{liters:85,each_tank:{harvest:{min:2026.00}}} mild 85 at 680.00`
 
@@ -583,12 +510,13 @@ test "a recalculation keeps min_draw, and leaves a tank that has less than that"
 
 test "max_tanks gets the cheapest recipe from that many tanks, and is the last to give way" {
   with_tanks([mild, sharp, aged], () => {
-    order = `"liters":100,"acidity":{"max":0.5},"fruitiness":{"min":3.5}`
+    limits = `"acidity":{"max":0.5},"fruitiness":{"min":3.5}`
     ranges = `liters:100,acidity:{max:0.50},fruitiness:{min:3.50}`
-    expect quote(order) == ["\{{ranges}} mild 30, sharp 30, old 40 at 550.00"]
-    expect quote(order + `,"max_tanks":2`)
+    expect quote(blend(1, "A-17", 100, limits))
+      == ["\{{ranges}} mild 30, old 40, sharp 30 at 550.00"]
+    expect quote(blend(1, "A-17", 100, limits + `,"max_tanks":2`))
       == ["\{{ranges},max_tanks:2} mild 50, sharp 50 at 650.00"]
-    expect quote(order + `,"max_tanks":1`) == [
+    expect quote(blend(1, "A-17", 100, limits + `,"max_tanks":1`)) == [
       "impossible",
       `{liters:100,acidity:{max:0.80},fruitiness:{min:3.50},max_tanks:1} sharp 100 at 500.00`,
       `{liters:100,acidity:{max:0.50},fruitiness:{min:3.00},max_tanks:1} mild 100 at 800.00`,
@@ -599,41 +527,44 @@ test "max_tanks gets the cheapest recipe from that many tanks, and is the last t
 
 test "choosing more tanks is a relaxation, and an order's limits are saved with it" {
   with_tanks([mild, sharp, aged], () => {
-    order = a17_for(`"liters":250,"max_tanks":2`)
-    callback = only(send("sales", request(1, "blend", order)))
-    raised = `{liters:250,max_tanks:3} mild 50, sharp 100, old 100 at 1300.00`
+    order = blend(1, "A-17", 250, `"max_tanks":2`)
+    callback = only(send("sales", order))
+    raised = `{liters:250,max_tanks:3} mild 50, old 100, sharp 100 at 1300.00`
     expect terms(callback)
-      == ["impossible", `{liters:200,max_tanks:2} sharp 100, old 100 at 900.00`, raised]
+      == ["impossible", `{liters:200,max_tanks:2} old 100, sharp 100 at 900.00`, raised]
 
-    reservation = field(only(answer("sales", callback, `{"choice":1}`)), "result")
+    reservation = field(only(answer("sales", callback, choice(1))), "result")
     expect field(reservation, "is_relaxed") == "true"
     expect brief(field(reservation, "recipe")) == raised
 
     kill()
     start([])
-    expect call("after", "blend", order) == reservation
+    expect ask("after", order) == reservation
     for limits in [
-      `,"max_tanks":3`,
+      `"max_tanks":3`,
       "",
-      `,"max_tanks":2,"min_draw":1`,
-      `,"max_tanks":2,"each_tank":{}`,
+      `"max_tanks":2,"min_draw":1`,
+      `"max_tanks":2,"each_tank":{}`,
     ] {
-      expect call("after", "blend", a17_for(`"liters":250` + limits)) == "error 6"
+      expect ask("after", blend(1, "A-17", 250, limits)) == "error 6"
     }
   })
 }
 
 test "min_draw and each_tank are saved too" {
   with_tanks([mild, sharp, aged], () => {
-    order = a17_for(`"liters":50,"min_draw":20,"each_tank":{"harvest":{"min":2025}}`)
-    reservation = field(buy("sales", request(1, "blend", order)), "result")
+    order = blend(1, "A-17", 50, `"min_draw":20,"each_tank":{"harvest":{"min":2025}}`)
+    reservation = field(buy("sales", order), "result")
     power_loss()
     start([])
-    expect call("after", "blend", order) == reservation
+    expect ask("after", order) == reservation
     expect brief(field(reservation, "recipe"))
       == `{liters:50,min_draw:20,each_tank:{harvest:{min:2025.00}}} sharp 50 at 250.00`
-    for other in [order.replace(":20,", ":21,"), order.replace("2025", "2024")] {
-      expect call("after", "blend", other) == "error 6"
+    for limits in [
+      `"min_draw":21,"each_tank":{"harvest":{"min":2025}}`,
+      `"min_draw":20,"each_tank":{"harvest":{"min":2024}}`,
+    ] {
+      expect ask("after", blend(1, "A-17", 50, limits)) == "error 6"
     }
   })
 }
@@ -641,10 +572,7 @@ test "min_draw and each_tank are saved too" {
 test "when three clients race for two tanks, nobody gets a draw from what's left in them" {
   with_tanks([mild, sharp], () => {
     responses = simulate(only: [], () => {
-      tasks.map_index(3, i => {
-        params = a17_for(`"liters":70,"min_draw":40`).replace("A-17", "order{i}")
-        buy("client{i}", request(1, "blend", params))
-      })
+      tasks.map_index(3, i => buy("client{i}", blend(1, "order{i}", 70, `"min_draw":40`)))
     })
 
     expect responses.map(line => field(line, "result.recipe.total_cost")).sorted()
@@ -656,15 +584,15 @@ test "when three clients race for two tanks, nobody gets a draw from what's left
 
 test "each_tank keeps out oil that the averages would let in, and never gives way" {
   with_tanks([mild, sharp, aged], () => {
-    order = `"liters":100,"acidity":{"max":0.35},"harvest":{"min":2025}`
+    limits = `"acidity":{"max":0.35},"harvest":{"min":2025}`
     label = `,"each_tank":{"harvest":{"min":2025}}`
-    expect quote(order)
+    expect quote(blend(1, "A-17", 100, limits))
       == [`{liters:100,acidity:{max:0.35},harvest:{min:2025.00}} mild 50, old 50 at 600.00`]
-    expect quote(order + label) == [
+    expect quote(blend(1, "A-17", 100, limits + label)) == [
       `{liters:100,acidity:{max:0.35},harvest:{min:2025.00},each_tank:{harvest:{min:2025.00}}}`
         + " mild 75, sharp 25 at 725.00",
     ]
-    expect quote(`"liters":250,"acidity":{"max":0.4}` + label) == [
+    expect quote(blend(1, "A-17", 250, `"acidity":{"max":0.4}` + label)) == [
       "impossible",
       `{liters:150,acidity:{max:0.40},each_tank:{harvest:{min:2025.00}}}`
         + " mild 100, sharp 50 at 1050.00",
@@ -675,24 +603,24 @@ test "each_tank keeps out oil that the averages would let in, and never gives wa
 }
 
 test "an order that no tank qualifies for gets error 13, unless another error comes first" {
-  members = each(`"liters":100,"each_tank":{"harvest":{"min":2027}}`, `"liters":200,"min_draw":101`)
+  (liters, limit) = each((100, `"each_tank":{"harvest":{"min":2027}}`), (200, `"min_draw":101`))
   with_tanks([mild, sharp, aged], () => {
-    order = a17_for(members)
-    expect field(only(send("sales", request(1, "blend", order))), "error")
+    order = blend(1, "A-17", liters, limit)
+    expect field(only(send("sales", order)), "error")
       == `{"code":13,"message":"no free oil fits the order's limits"}`
 
-    _ = send("busy", List.filled_by(256, i => request(i, "blend", any_oil("B-{i}", 1))).join(""))
-    expect call("busy", "blend", order) == "error 8"
+    _ = send("busy", List.filled_by(256, i => blend(i, "B-{i}", 1)).join(""))
+    expect ask("busy", order) == "error 8"
     close("busy")
 
-    _ = answer("sales", offer_for("sales", "A-18", 300), yes)
-    expect call("sales", "blend", order) == "error 9"
-    expect call("cellar", "release", `{"order":"A-18"}`) == "true"
+    reserve(blend(1, "A-18", 300))
+    expect ask("sales", order) == "error 9"
+    expect call_for("cellar", "release", "A-18") == "true"
 
-    reserve_a17(10)
-    expect call("sales", "blend", order) == "error 6"
-    expect call("cellar", "pour", a17) == "true"
-    expect call("sales", "blend", order) == "error 12"
+    reserve(blend(1, "A-17", 10))
+    expect ask("sales", order) == "error 6"
+    expect call_for("cellar", "pour", "A-17") == "true"
+    expect ask("sales", order) == "error 12"
   })
 }
 
@@ -716,27 +644,22 @@ test "a senseless limit on the draws is refused" {
       `"each_tank":[]`,
       `"each_tank":null`,
     ] {
-      expect call("sales", "blend", a17_for(`"liters":100,` + limit)) == "error -32602"
+      expect ask("sales", blend(1, "A-17", 100, limit)) == "error -32602"
     }
 
-    expect quote(`"liters":100,"min_draw":100,"max_tanks":200,"each_tank":{}`)
+    expect quote(blend(1, "A-17", 100, `"min_draw":100,"max_tanks":200,"each_tank":{}`))
       == [`{liters:100,min_draw:100,max_tanks:200,each_tank:{}} old 100 at 400.00`]
   })
 }
 
 test "a range's end may still be null, though a limit on the draws may not" {
   with_tanks([mild, sharp, aged], () => {
-    expect quote(`"liters":100,"acidity":{"max":null}`) == [`{liters:100} old 100 at 400.00`]
+    expect quote(blend(1, "A-17", 100, `"acidity":{"max":null}`))
+      == [`{liters:100} old 100 at 400.00`]
   })
 }
 
 // ## Drawing off
-
-fn outflow(name: Str, liters: Str) -> Text { `{"tank":"` + name + `","liters":` + liters + "}" }
-
-fn draw_off(name: Str, liters: Int, connection: Str = "cellar") -> Text {
-  call(connection, "draw_off", outflow(name, "{liters}"))
-}
 
 test "each draw_off takes its liters from that tank alone, and survives a crash" {
   is_power_cut = each(false, true)
@@ -755,10 +678,10 @@ test "each draw_off takes its liters from that tank alone, and survives a crash"
 
 test "drawing off after a pour doesn't bring its oil back" {
   with_tanks([mild, sharp], () => {
-    callback = offer_for("sales", "A-17", 40)
+    callback = only(send("sales", blend(1, "A-17", 40)))
     expect terms(callback) == [`{liters:40} sharp 40 at 200.00`]
     _ = answer("sales", callback, yes)
-    expect call("cellar", "pour", a17) == "true"
+    expect call_for("cellar", "pour", "A-17") == "true"
     expect draw_off("sharp", 10) == "true"
     expect tanks() == [mild, sharp.holding(50)]
   })
@@ -768,15 +691,15 @@ test "a tank that's drawn empty is still listed, and gives no oil to an order" {
   with_tanks([mild, sharp], () => {
     expect draw_off("mild", 100) == "true"
     expect tanks() == [mild.holding(0), sharp]
-    expect quote(`"liters":150`) == ["impossible", `{liters:100} sharp 100 at 500.00`]
+    expect quote(blend(1, "A-17", 150)) == ["impossible", `{liters:100} sharp 100 at 500.00`]
     expect draw_off("sharp", 100) == "true"
-    expect call("sales", "blend", any_oil("A-17", 150)) == "error 9"
+    expect ask("sales", blend(1, "A-17", 150)) == "error 9"
   })
 }
 
 test "reserved oil can't be drawn off until its order is released" {
   with_tanks([mild, sharp], () => {
-    reserve_a17(40)
+    reserve(blend(1, "A-17", 40))
     for (liters, reply) in [(61, "error 4"), (100, "error 4"), (101, "error 14")] {
       expect draw_off("sharp", liters) == reply
     }
@@ -784,7 +707,7 @@ test "reserved oil can't be drawn off until its order is released" {
     expect tanks() == [mild, sharp.reserving(40)]
     expect draw_off("sharp", 60) == "true"
     expect tanks() == [mild, sharp.holding(40).reserving(40)]
-    expect call("cellar", "release", a17) == "true"
+    expect call_for("cellar", "release", "A-17") == "true"
     expect draw_off("sharp", 40) == "true"
     expect tanks() == [mild, sharp.holding(0)]
   })
@@ -793,20 +716,20 @@ test "reserved oil can't be drawn off until its order is released" {
 test "a draw_off has to be for whole liters that a known tank holds, and come with nothing else" {
   with_tanks([mild, sharp], () => {
     for liters in ["101", "10000000"] {
-      response = only(send("cellar", request(1, "draw_off", outflow("mild", liters))))
+      response = only(send("cellar", request(1, "draw_off", draw_off_params("mild", liters))))
       expect field(response, "error") == `{"code":14,"message":"the tank doesn't hold that much"}`
     }
 
     expect draw_off("none", 5) == "error 3"
     for params in [
-      outflow("none", "0"),
-      outflow("mild", "0"),
-      outflow("mild", "-5"),
-      outflow("mild", "1.5"),
-      outflow("mild", "10000001"),
-      outflow("mild", "null"),
-      outflow("mild", `"5"`),
-      outflow("a b", "5"),
+      draw_off_params("none", "0"),
+      draw_off_params("mild", "0"),
+      draw_off_params("mild", "-5"),
+      draw_off_params("mild", "1.5"),
+      draw_off_params("mild", "10000001"),
+      draw_off_params("mild", "null"),
+      draw_off_params("mild", `"5"`),
+      draw_off_params("a b", "5"),
       `{"tank":"mild"}`,
       `{"liters":5}`,
       `{"tank":"mild","liters":5,"reason":"lees"}`,
@@ -820,7 +743,7 @@ test "a draw_off has to be for whole liters that a known tank holds, and come wi
 
 test "drawing off withdraws an offer only once it no longer fits" {
   with_tanks([mild, sharp], () => {
-    callback = offer_for("sales", "A-17", 80)
+    callback = only(send("sales", blend(1, "A-17", 80)))
     expect terms(callback) == [`{liters:80} sharp 80 at 400.00`]
     expect draw_off("sharp", 20) == "true"
     expect send("sales", "") == []
@@ -834,7 +757,7 @@ test "drawing off withdraws an offer only once it no longer fits" {
 
 test "a tank that's drawn below an order's min_draw is left out of it" {
   with_tanks([mild, sharp], () => {
-    order = `"liters":100,"acidity":{"max":0.7},"min_draw":20`
+    order = blend(1, "A-17", 100, `"acidity":{"max":0.7},"min_draw":20`)
     expect quote(order)
       == [`{liters:100,acidity:{max:0.70},min_draw:20} mild 20, sharp 80 at 560.00`]
     expect draw_off("mild", 85) == "true"
@@ -847,7 +770,7 @@ test "when four clients draw 120 liters off a tank of 100, one at a time, 100 ge
   with_tanks([mild, sharp], () => {
     replies = simulate(only: [], () => {
       tasks.map_index(4, i => {
-        send("cellar{i}", request(1, "draw_off", outflow("mild", "1")).repeat(30))
+        send("cellar{i}", request(1, "draw_off", draw_off_params("mild", "1")).repeat(30))
       })
     })
 
@@ -868,10 +791,10 @@ test "when three clients race to draw 40 liters each, the first two get theirs" 
 
 test "a draw_off and a pour that race both take their liters" {
   with_tanks([mild, sharp], () => {
-    reserve_a17(40)
+    reserve(blend(1, "A-17", 40))
     set_disk_fault(:slow(500ms))
     replies = simulate(only: [], () => {
-      tasks.all(() => call("sales", "pour", a17), () => draw_off("sharp", 10))
+      tasks.all(() => call_for("sales", "pour", "A-17"), () => draw_off("sharp", 10))
     })
 
     expect replies == ("true", "true")
@@ -883,7 +806,7 @@ test "a draw_off and a pour that race both take their liters" {
 test "when a draw_off and an acceptance race for the same oil, the first gets it" {
   (draw_delay, accept_delay) = each((0ms, 100ms), (100ms, 0ms))
   with_tanks([mild, sharp], () => {
-    callback = offer_for("sales", "A-17", 80)
+    callback = only(send("sales", blend(1, "A-17", 80)))
     set_disk_fault(:slow(500ms))
     (reply, lines) = tasks.all(
       () => {
@@ -952,7 +875,7 @@ fn Ledger.reserved_in(self, source: Source) -> Int {
   @recipes.values().sum(recipe => drawn(recipe, source))
 }
 
-fn order_of(callback: Str) -> Text { field(callback, "params.order").replace(`"`, "") }
+fn order_of(callback: Str) -> Text { unquoted(field(callback, "params.order")) }
 
 fn Ledger.hear(edit self, seller: Seller, lines: [Text]) {
   for line in lines {
@@ -968,11 +891,11 @@ fn Ledger.hear(edit self, seller: Seller, lines: [Text]) {
 }
 
 // Every withdrawal has been heard, so agreeing to a callback that's still open has to work.
-fn Ledger.agree(edit self, seller: Seller, callback: Str, choice: Index) {
+fn Ledger.agree(edit self, seller: Seller, callback: Str, index: Index) {
   (reply, recipe) = if field(callback, "method") == `"confirm"` {
     ("{yes}", field(callback, "params.recipe"))
   } else {
-    (`{"choice":` + "{choice}}", field(callback, "params.alternatives.{choice}"))
+    (choice(index), field(callback, "params.alternatives.{index}"))
   }
 
   lines = answer(seller.name, callback, reply)
@@ -1000,12 +923,10 @@ fn Ledger.refusal(self, order: Order) -> Text {
 
 fn Ledger.end(edit self, method: Str, order: Order) -> Text? {
   recipe = @recipes.swap_remove(order.name)
-  expect call("cellar", method, one_order(order))
+  expect call_for("cellar", method, order.name)
     == if recipe is none { @refusal(order) } else { "true" }
   recipe
 }
-
-fn one_order(order: Order) -> Text { `{"order":"` + order.name + `"}` }
 
 fn Ledger.tank(self, source: Source) -> Tank {
   at = Int(source)
@@ -1015,10 +936,10 @@ fn Ledger.tank(self, source: Source) -> Tank {
 fn Ledger.act(edit self, id: Int, action: Action) {
   match action {
     :order(seller, order, liters) =>
-      @hear(seller, send(seller.name, blend(id, order.name, liters, "0.3")))
-    :agree(seller, ago, choice) => {
+      @hear(seller, send(seller.name, blend(id, order.name, liters, `"acidity":{"max":0.3}`)))
+    :agree(seller, ago, index) => {
       callbacks = @callbacks[Int(seller)].reversed()
-      if callbacks.get(ago) is some(callback) { @agree(seller, callback, choice) }
+      if callbacks.get(ago) is some(callback) { @agree(seller, callback, index) }
     }
     :release(order) => _ = @end("release", order)
     :pour(order) => if @end("pour", order) is some(recipe) {
@@ -1031,7 +952,7 @@ fn Ledger.act(edit self, id: Int, action: Action) {
       if is_enough { @liters[Int(source)] = liters }
     }
     :reprice(source, cost) => {
-      expect call("cellar", "set_price", price(source.name, "{cost}")) == "true"
+      expect set_price(source.name, "{cost}") == "true"
       @costs[Int(source)] = cost
     }
     :draw_off(source, liters) => {
@@ -1059,7 +980,7 @@ fn Ledger.audit(self) {
   expect listed.all(tank => tank.reserved <= tank.liters)
 
   for order in Order.all {
-    saved = call("cellar", "reservation", one_order(order))
+    saved = call_for("cellar", "reservation", order.name)
     if @recipes.get(order.name) is some(recipe) {
       expect field(saved, "recipe") == recipe
     } else {
@@ -1151,7 +1072,7 @@ fn expect_whole_or_nothing(lines: [Text]) {
 // This runs many times, with a crash, a power loss or a disk fault at each step in turn.
 test "whatever fails, a recipe is reserved whole or not at all, and a confirmed one is kept" {
   with_tanks([mild, sharp], () => {
-    callback = only(send("sales", blend(1, "a", 100, "0.5")))
+    callback = only(send("sales", blend(1, "a", 100, `"acidity":{"max":0.5}`)))
     expect_whole_or_nothing(simulate(() => answer("sales", callback, yes)))
   })
 }
@@ -1160,7 +1081,7 @@ const reset_during_slow_save = "random_fault(step, 1), random_fault(step, 2), ra
 
 test "a recipe is reserved whole if its connection is reset during a slow save" {
   with_tanks([mild, sharp], () => {
-    callback = only(send("sales", blend(1, "a", 100, "0.5")))
+    callback = only(send("sales", blend(1, "a", 100, `"acidity":{"max":0.5}`)))
     lines = simulate(replay: reset_during_slow_save, () => answer("sales", callback, yes))
     expect_whole_or_nothing(lines)
     expect lines == [] and tanks() == [mild.reserving(50), sharp.reserving(50)]
@@ -1170,15 +1091,15 @@ test "a recipe is reserved whole if its connection is reset during a slow save" 
 test "whatever fails, an order is released or poured whole or not at all" {
   (method, liters_left, refusal) = each(("release", 100, "error 5"), ("pour", 50, "error 12"))
   with_tanks([mild, sharp], () => {
-    _ = buy("sales", blend(1, "a", 100, "0.5"))
-    reply = simulate(() => call("cellar", method, `{"order":"a"}`))
+    _ = buy("sales", blend(1, "a", 100, `"acidity":{"max":0.5}`))
+    reply = simulate(() => call_for("cellar", method, "a"))
 
     wait(10s)  // A save can outlive its connection, and mustn't land between the reads below.
     kept = (call("audit", "reservations"), tanks())
     expect kept == ("[]", untouched.map(tank => tank.holding(liters_left)))
       or (kept == (`["a"]`, half_reserved) and reply != "true")
 
-    said = call("audit", "reservation", `{"order":"a"}`)
+    said = call_for("audit", "reservation", "a")
     expect if kept.0 == "[]" { said == refusal } else { field(said, "order") == `"a"` }
   })
 }
@@ -1196,9 +1117,9 @@ test "whatever fails, oil is drawn off once or not at all, and a confirmed draw 
 // The second pour may run while the first is still being saved.
 test "whatever fails, error 12 is only sent for a pour that's kept" {
   with_tanks([mild.holding(1000)], () => {
-    reserve_a17(400)
+    reserve(blend(1, "A-17", 400))
     set_disk_fault(:slow(500ms))
-    replies = simulate(() => tasks.map_index(2, i => call("cellar{i}", "pour", a17)))
+    replies = simulate(() => tasks.map_index(2, i => call_for("cellar{i}", "pour", "A-17")))
     power_loss()
     set_disk_fault(:ok)
     start([])
@@ -1208,7 +1129,7 @@ test "whatever fails, error 12 is only sent for a pour that's kept" {
 
 test "an accepted recipe that can't be saved ends its call with an error" {
   with_tanks([mild, sharp], () => {
-    callback = only(send("sales", blend(1, "a", 100, "0.5")))
+    callback = only(send("sales", blend(1, "a", 100, `"acidity":{"max":0.5}`)))
     set_disk_fault(:full)
     expect field(only(answer("sales", callback, yes)), "error.code") == "1"
     expect tanks() == [mild, sharp]
@@ -1217,7 +1138,7 @@ test "an accepted recipe that can't be saved ends its call with an error" {
 
 test "a reservation survives a power failure" {
   with_tanks([mild, sharp], () => {
-    order = blend(1, "a", 100, "0.5")
+    order = blend(1, "a", 100, `"acidity":{"max":0.5}`)
     response = buy("before", order)
     power_loss()
     start([])
@@ -1228,8 +1149,8 @@ test "a reservation survives a power failure" {
 
 test "a shutdown waits for a reservation that's being saved, but not for an unanswered offer" {
   with_tanks([mild, sharp], () => {
-    _ = send("export", blend(1, "b", 10, "0.5"))
-    callback = only(send("sales", blend(1, "a", 100, "0.5")))
+    _ = send("export", blend(1, "b", 10, `"acidity":{"max":0.5}`))
+    callback = only(send("sales", blend(1, "a", 100, `"acidity":{"max":0.5}`)))
     set_disk_fault(:slow(500ms))
     since = checkpoint()
     (lines, _) = tasks.all(
@@ -1283,7 +1204,7 @@ test "a line that's too long is refused" {
 test "an offer waits for its answer, until the connection has been silent for an hour" {
   (silence, is_closed, taken) = each((59m, false, 50), (65m, true, 0))
   with_tanks([mild, sharp], () => {
-    callback = only(send("sales", blend(1, "a", 100, "0.5")))
+    callback = only(send("sales", blend(1, "a", 100, `"acidity":{"max":0.5}`)))
     wait(silence, jumps: 10)
     expect write_bytes("sales", answer_line(callback, yes), 1s).is_closed() == is_closed
     expect tanks() == [mild.reserving(taken), sharp.reserving(taken)]
