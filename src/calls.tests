@@ -1,5 +1,5 @@
 // These tests stand in for the planner and the connection, to choose when a plan is finished and
-// when a change is noticed. In main.tests, both happen at once.
+// when a change is noticed. In a scene, both happen at once.
 import system { FakeDisk, FakeEnv }
 import ./client { field, only }
 import ./samples { mild }

@@ -13,12 +13,29 @@ pub data Tank {
   reserved: Int = 0,
 }
 
-pub const mild =
-  Tank { name: "mild", acidity: "0.20", fruitiness: "3.00", harvest: "2026.00", cost: "8.00" }
-pub const sharp =
-  Tank { name: "sharp", acidity: "0.80", fruitiness: "6.00", harvest: "2025.00", cost: "5.00" }
-pub const aged =
-  Tank { name: "old", acidity: "0.50", fruitiness: "2.00", harvest: "2024.00", cost: "4.00" }
+pub const mild = Tank {
+  name: "mild",
+  acidity: "0.20",
+  fruitiness: "3.00",
+  harvest: "2026.00",
+  cost: "8.00",
+}
+
+pub const sharp = Tank {
+  name: "sharp",
+  acidity: "0.80",
+  fruitiness: "6.00",
+  harvest: "2025.00",
+  cost: "5.00",
+}
+
+pub const aged = Tank {
+  name: "old",
+  acidity: "0.50",
+  fruitiness: "2.00",
+  harvest: "2024.00",
+  cost: "4.00",
+}
 
 pub fn Tank.holding(self, liters: Int) -> Tank { Tank { ..self, liters } }
 
@@ -27,7 +44,9 @@ pub fn Tank.reserving(self, reserved: Int) -> Tank { Tank { ..self, reserved } }
 pub fn Tank.costing(self, cost: Str) -> Tank { Tank { ..self, cost } }
 
 // The params of the `set_tank` that fills it.
-pub fn Tank.params(self) -> Text { "\{\"tank\":\"{@name}\",\"liters\":{@liters},\"oil\":{@oil()}}" }
+pub fn Tank.params(self) -> Text {
+  "\{\"tank\":\"{@name}\",\"liters\":{@liters},\"oil\":{@oil()}}"
+}
 
 fn Tank.listed(self) -> Text {
   "\{\"tank\":\"{@name}\",\"liters\":{@liters},\"reserved\":{@reserved},\"oil\":{@oil()}}"
