@@ -2,7 +2,10 @@
 import tasks
 import server/scenarios { set_disk_fault }
 import ../cellar { mild, set_tank, sharp, Tank, tanks, with_tanks }
-import ../client { answer, answer_line, blend, buy, choice, draws, field, only, send, yes }
+import ../client {
+  answer, answer_line, blend, brief, buy, choice, draw_off, draws, field, only, quote, send, terms,
+  yes,
+}
 
 with scenarios
 
@@ -60,6 +63,39 @@ test "a change to a tank withdraws the offers that drew on it" {
     expect set_tank(Tank { ..sharp, acidity: "0.95" }) == "true"
     [_, again] = send("sales", "") else panic("there was no new offer")
     expect draws(field(again, "params.recipe")) == "mild 60, sharp 40"
+  })
+}
+
+test "cheaper oil leaves an offer standing, and goes to the next order" {
+  with_tanks([mild, sharp], () => {
+    callback = only(send("sales", blend(1, "a", 80)))
+    expect terms(callback) == [`{liters:80} sharp 80 at 400.00`]
+    cheaper = Tank { name: "new", acidity: "0.5", fruitiness: "4", harvest: "2026", cost: "1" }
+    expect set_tank(cheaper) == "true"
+    expect send("sales", "") == []
+
+    response = only(answer("sales", callback, yes))
+    expect brief(field(response, "result.recipe")) == `{liters:80} sharp 80 at 400.00`
+    expect quote(blend(2, "b", 80)) == [`{liters:80} new 80 at 80.00`]
+  })
+}
+
+test "one alternative that no longer fits withdraws the whole offer" {
+  with_tanks([mild, sharp], () => {
+    callback = only(send("sales", blend(1, "a", 150, `"acidity":{"max":0.3}`)))
+    smaller = `{liters:120,acidity:{max:0.30}} mild 100, sharp 20 at 900.00`
+    looser = `{liters:150,acidity:{max:0.40}} mild 100, sharp 50 at 1050.00`
+    expect terms(callback) == ["impossible", smaller, looser]
+
+    expect draw_off("sharp", 60) == "true"
+    [withdrawn, again] = send("sales", "") else panic("there was no new offer")
+    expect field(withdrawn, "method") == `"withdrawn"`
+    expect field(withdrawn, "params.callback") == field(callback, "id")
+    expect terms(again)
+      == ["impossible", smaller, `{liters:140,acidity:{max:0.38}} mild 100, sharp 40 at 1000.00`]
+
+    expect answer("sales", callback, choice(0)) == []
+    expect tanks() == [mild, sharp.holding(40)]
   })
 }
 

@@ -1,7 +1,9 @@
 // One order at a time: its offer, the answer to that, and its reservation.
 import server/scenarios { close }
 import ../cellar { mild, sharp, tanks, with_tanks }
-import ../client { answer, blend, call, call_for, choice, field, no, only, reserve, send, yes }
+import ../client {
+  answer, blend, call, call_for, choice, field, no, only, quote, reserve, send, yes,
+}
 import ../main { with_server }
 
 with scenarios
@@ -50,6 +52,18 @@ test "an order that can't be met gets the alternative that the caller chooses" {
     expect field(response, "result.recipe.target.liters") == liters
     expect field(response, "result.recipe.target.acidity.max") == acidity
     expect tanks() == [mild.reserving(100), sharp.reserving(from_sharp)]
+  })
+}
+
+test "cost is a range like the others" {
+  with_tanks([mild, sharp], () => {
+    expect quote(blend(1, "a", 100, `"cost":{"min":6.5}`))
+      == [`{liters:100,cost:{min:6.50}} mild 50, sharp 50 at 650.00`]
+    expect quote(blend(2, "a", 150, `"cost":{"max":5.5}`)) == [
+      "impossible",
+      `{liters:120,cost:{max:5.50}} mild 20, sharp 100 at 660.00`,
+      `{liters:150,cost:{max:6.00}} mild 50, sharp 100 at 900.00`,
+    ]
   })
 }
 

@@ -1,7 +1,7 @@
 // Adding, changing and removing tanks.
 import server/scenarios { power_loss, set_disk_fault, start }
-import ../cellar { mild, set_tank, Tank, tanks }
-import ../client { call, call_for }
+import ../cellar { mild, set_tank, sharp, Tank, tanks, with_tanks }
+import ../client { ask, blend, call, call_for, field, only, request, send }
 import ../main { with_server }
 
 with scenarios
@@ -32,6 +32,30 @@ test "a tank with a bad name or number is refused, and nothing is rounded" {
     }
 
     expect tanks() == []
+  })
+}
+
+test "a name has at most 64 characters, all of them ASCII, for a tank or an order" {
+  with_tanks([mild, sharp], () => {
+    expect set_tank(Tank { ..mild, name: "a".repeat(64) }) == "true"
+    for name in ["a".repeat(65), "é"] {
+      expect set_tank(Tank { ..mild, name }) == "error -32602"
+      expect ask("sales", blend(1, name, 10)) == "error -32602"
+    }
+  })
+}
+
+test "empty tanks count toward the 200" {
+  with_tanks([mild, sharp], () => {
+    for i in 0..198 {
+      expect set_tank(Tank { ..mild, name: "empty{i}", liters: 0 }) == "true"
+    }
+
+    extra = Tank { ..mild, name: "extra", liters: 0 }
+    expect field(only(send("cellar", request(1, "set_tank", extra.params()))), "error")
+      == `{"code":2,"message":"there's no room for another tank"}`
+    expect call("cellar", "remove_tank", `{"tank":"empty0"}`) == "true"
+    expect set_tank(extra) == "true"
   })
 }
 
