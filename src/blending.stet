@@ -1,9 +1,10 @@
 // Turns a target and the free oil into a search, and its answer into a checked recipe.
 import ./oil { Liters, Property }
 import ./recipe { Draw, Draws, Recipe }
-import ./search { Budget, Goal, Limit, Outcome, Problem }
+import ./search { Goal, Limit, Outcome, Problem }
 import ./selecting { Selection }
 import ./target { Range, Target, Volume }
+import ./work { Budget }
 
 // The free oil, as the most that could be drawn from each tank. A search has to be given only
 // the tanks that qualify for its target.
@@ -18,22 +19,10 @@ pub spec fn fits(recipe: Recipe, stock: [Draw]) -> Bool {
   }
 }
 
-const pivots_per_recipe = 50_000
-const steps_per_recipe = 40_000
-const moves_per_recipe = 3_000_000
-const cells_per_recipe = 20_000_000
-
-const full_budget = Budget {
-  pivots: pivots_per_recipe,
-  steps: steps_per_recipe,
-  moves: moves_per_recipe,
-  cells: cells_per_recipe,
-}
-
 pub fn cheapest(stock: Stock, target: Target) -> Outcome<Recipe> {
   claim if result is :found(recipe) { recipe.target == target and fits(recipe, stock) }
 
-  var budget = full_budget
+  var budget = work.for_a_recipe
   find(stock, target, :cheapest, edit budget)
 }
 
@@ -53,7 +42,7 @@ pub fn find(stock: Stock, target: Target, goal: Goal, edit budget: Budget) -> Ou
 pub fn largest(stock: Stock, target: Target) -> Recipe? {
   claim if result is some(recipe) { fits(recipe, stock) and recipe.target.relaxes(target) }
 
-  var budget = full_budget
+  var budget = work.for_a_recipe
   :found(amounts) = with_shortage(stock, target).solve(:cheapest, edit budget) else return none
   shortage = Liters(amounts[stock.size])
   smaller = Target { ..target, liters: Volume(target.liters - shortage) }

@@ -134,7 +134,7 @@ test "an exact value from a few tanks costs at most 1% more than from the best t
   }
 
   least = every_three(stock).flat_map(tanks => costs_from(tanks, target)).min() else return
-  var budget = Budget { ..full_budget, pivots: 50, moves: 30_000 }
+  var budget = Budget { ..work.for_a_recipe, pivots: 50, moves: 30_000 }
   :found(recipe) = find(stock, target, :cheapest, edit budget) else panic("no recipe was found")
   expect 100 * recipe.total(:cost) <= 101 * least
 }

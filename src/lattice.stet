@@ -4,8 +4,9 @@
 // one amount at a time, and can spend all of its work between the grid's points. This finds the
 // grid's own short steps, such as 8 more of one source for 5 and 3 less of two others, and then
 // chooses how many of each to take. Like nudging, it can find an answer, but can't rule one out.
-import ./search { are_in_stock, Budget, dot, Goal, interval, Limit, Problem }
+import ./search { are_in_stock, dot, Goal, interval, Limit, Problem }
 import ./simplex { Interval, Program, Row, Vertex }
+import ./work { Budget }
 
 const most_sources = 10  // The work grows quickly with more, so the others keep their amounts.
 const reach = 1_000      // An answer is looked for within this many of each step from the middle.
@@ -34,12 +35,12 @@ pub fn find(
   floor = search.least_cost_at(vertex) - 1
   var too_low = floor, too_high = cost_to_beat else (dot(problem.costs, problem.stocks) + 1)
   var most = too_high - 1, grid = Grid.new(rest), best: List<Int>? = none
-  while too_low < most < too_high and budget.steps > 0 {
+  while too_low < most < too_high and budget.lattice_pivots > 0 {
     rest.limits[0].high = most - dot(problem.costs, kept)
-    share = budget.steps.ceil_div(2)
-    grid.work = share
+    share = budget.pivots_for_a_try()
+    grid.pivots_left = share
     found = grid.any_answer(rest)
-    budget.steps -= share - grid.work
+    budget.lattice_pivots -= share - grid.pivots_left
     if found is some(extras) {
       var amounts = copy kept
       for i, source in free { amounts[source] = extras[i] }
@@ -83,7 +84,7 @@ fn freest_sources(problem: Problem, vertex: Vertex) -> List<Size> {
 type Sums = List<F64>
 
 // Any whole amounts with the right total are the origin, plus a whole number of each step.
-type Grid { origin: Sums, steps: List<Sums>, work: Int = 0 }
+type Grid { origin: Sums, steps: List<Sums>, pivots_left: Int = 0 }
 
 fn Grid.new(problem: Problem) -> Grid {
   units = problem.sources().map(source => measures(problem).map(weights => weights[source]))
@@ -150,7 +151,7 @@ fn Grid.choose_counts(
   (low, high) = try @extremes(program, one_at(last, counts.size), counts)
   (least, most) = (search.whole(low.values[last].ceil()), search.whole(high.values[last].floor()))
   for turn in 0..most - least + 1 {
-    if @work <= 0 { break }
+    if @pivots_left <= 0 { break }
     count = (least + most).floor_div(2) + if turn % 2 == 0 { -turn / 2 } else { (turn + 1) / 2 }
     counts[last] = interval(count, count)
     if @choose_counts(problem, program, copy counts, last) is some(amounts) { return amounts }
@@ -160,7 +161,7 @@ fn Grid.choose_counts(
 }
 
 fn Grid.answer_at(edit self, problem: Problem, counts: [Interval]) -> List<Int>? {
-  @work -= 1
+  @pivots_left -= 1
   var sums = copy @origin, amounts = List<Int>()
   for i, step in @steps { sums = plus(sums, counts[i].low, step) }
   for source, stock in problem.stocks { amounts.push(try sums[source].to_int(0, stock)) }
@@ -186,7 +187,7 @@ fn Grid.lowest(edit self, program: Program, weights: [F64], bounds: [Interval]) 
   priced = Program { ..program, costs }
   var pivots = 0
   outcome = priced.solve(bounds, priced.first_basis(), edit pivots)
-  @work -= pivots
+  @pivots_left -= pivots
   if outcome is :optimal(vertex) { vertex } else { none }
 }
 
@@ -198,8 +199,8 @@ fn Grid.shorten_steps(edit self, scales: [F64]) -> List<List<F64>>? {
   var axes = List<List<F64>>()
   nothing = List.filled(scales.size, 0.0)
   while axes.size < @steps.size {
-    if @work <= 0 { return none }
-    @work -= 1
+    if @pivots_left <= 0 { return none }
+    @pivots_left -= 1
     at = axes.size
     @steps[at] = @moved_toward(@steps[at], nothing, axes, scales)
     var axis = List.filled_by(scales.size, i => @steps[at][i] * scales[i]), if_swapped = 0.0

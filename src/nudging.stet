@@ -2,9 +2,8 @@
 //
 // Among similar sources, the search's tree has more cheap near misses than it can visit, and may
 // never reach an answer that's only a few units away. Nudging can find one, but can't rule one out.
-import ./search { are_in_stock, Budget, dot, Goal, Limit, Problem }
-
-const moves_to_set_up = 100  // the work in a step, besides the moves that it compares
+import ./search { are_in_stock, dot, Goal, Limit, Problem }
+import ./work { Budget }
 
 // Returns the cheapest answer that it finds, which costs less than `cost_to_beat`.
 pub fn find(
@@ -28,7 +27,7 @@ pub fn find(
       walk.gauges[0].limit.high = walk.gauges[0].sum - 1
     }
 
-    if not walk.step(problem.stocks, edit budget) { break }
+    if not walk.nudge(problem.stocks, edit budget) { break }
   }
 
   best
@@ -56,7 +55,7 @@ fn Gauge.miss(self) -> Int { @miss_at(@sum) }
 type Walk { amounts: List<Int>, gauges: List<Gauge>, visited: Set<List<Int>> = Set() }
 
 // Makes the best move, even if that misses by more. Returns false if there's none to make.
-fn Walk.step(edit self, stocks: [Int], edit budget: Budget) -> Bool {
+fn Walk.nudge(edit self, stocks: [Int], edit budget: Budget) -> Bool {
   _ = @visited.add(@gauges.map(gauge => gauge.sum))
   move = @best_move(stocks, edit budget) else return false
 
@@ -78,7 +77,7 @@ fn Walk.best_move(self, stocks: [Int], edit budget: Budget) -> Move? {
   sources: List<Size> = List.filled_by(stocks.size, source => source)
   used = sources.filter(source => @amounts[source] > 0)
   spare = sources.filter(source => @amounts[source] < stocks[source])
-  budget.moves -= moves_to_set_up + used.size * spare.size
+  budget.charge_for_a_nudge(used.size * spare.size)
 
   var best: Move? = none, least = F64.infinity()
   for from in used {

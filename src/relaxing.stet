@@ -2,17 +2,9 @@
 import ./blending { fits, Stock }
 import ./oil { Hundredths, Level, Property }
 import ./recipe { Recipe }
-import ./search { Budget, Outcome }
-import ./selecting
+import ./search { Outcome }
 import ./target { Range, TankCount, Target, Volume }
-
-// A probe only asks whether a target has any recipe. There are many, so each gets less work.
-const pivots_per_probe = 4_000
-const steps_per_probe = 8_000
-const moves_per_probe = 300_000
-const cells_per_probe = 1_000_000
-const pivots_for_volume = 100_000
-const pivots_to_set_up = 10  // the work in a probe that needs no pivots
+import ./work
 
 // ## A smaller volume
 
@@ -25,17 +17,20 @@ pub fn smaller_volume(stock: Stock, wanted: Target) -> Recipe? {
   var liters = possible, stride = 1, pivots = 0, best: Recipe? = none
 
   // Whole liters may need a certain multiple, as 1 part in 3 does, so this can't bisect.
-  while best is none and liters >= wanted.least_draw() and pivots < pivots_for_volume {
+  while best is none and liters >= wanted.least_draw() and pivots < work.pivots_for_all_volumes {
     invariant liters <= possible < wanted.liters and stride >= 1
     invariant if best is some(recipe) { fits(recipe, stock) and recipe.target.relaxes(wanted) }
 
-    match probe(stock, Target { ..wanted, liters: Volume(liters) }, edit pivots) {
+    var budget = work.for_a_probe
+    smaller = Target { ..wanted, liters: Volume(liters) }
+    match blending.find(stock, smaller, :any_answer, edit budget) {
       :found(recipe) => best = recipe
       :impossible => if liters == possible { possible -= 1 }
       :gave_up => stride *= 2  // Its neighbors are likely to be as hard.
     }
 
     liters -= stride
+    pivots += work.pivots_in_a_probe(budget, stock.size)
   }
 
   // If that skipped a volume or stopped short, all that are left are searched at once.
@@ -84,9 +79,9 @@ pub fn looser_ranges(stock: Stock, wanted: Target) -> List<Recipe> {
 fn loosen(stock: Stock, wanted: Target, properties: [Property]) -> Recipe? {
   claim if result is some(recipe) { fits(recipe, stock) and recipe.target.relaxes(wanted) }
 
-  var target = wanted, pivots = 0
+  var target = wanted
   for property in properties { target = target.with_range(property, Range {}) }
-  :found(first) = probe(stock, target, edit pivots) else return none
+  :found(first) = probe(stock, target) else return none
 
   var best = first
   for property in properties {
@@ -94,7 +89,7 @@ fn loosen(stock: Stock, wanted: Target, properties: [Property]) -> Recipe? {
     var too_little = -1
     while miss(best, property, range) - too_little > 1 {
       widening = (too_little + miss(best, property, range)) / 2
-      match probe(stock, target.with_range(property, range.widened(widening)), edit pivots) {
+      match probe(stock, target.with_range(property, range.widened(widening))) {
         :found(recipe) => best = recipe
         :impossible | :gave_up => too_little = widening
       }
@@ -144,10 +139,10 @@ pub fn more_tanks(stock: Stock, wanted: Target) -> Recipe? {
   if wanted.most_tanks() >= stock.size { return none }
   :found(first) = blending.cheapest(stock, Target { ..wanted, max_tanks: none }) else return none
 
-  var best = first, too_few: Int = wanted.most_tanks(), pivots = 0
+  var best = first, too_few: Int = wanted.most_tanks()
   while best.draws.size - too_few > 1 {
     tanks = TankCount((too_few + best.draws.size) / 2)
-    match probe(stock, Target { ..wanted, max_tanks: tanks }, edit pivots) {
+    match probe(stock, Target { ..wanted, max_tanks: tanks }) {
       :found(recipe) => best = recipe
       :impossible | :gave_up => too_few = tanks
     }
@@ -173,19 +168,10 @@ fn counted(recipe: Recipe, wanted: Target) -> Recipe {
 
 // ## Searches
 
-// Adds its work to `pivots`.
-fn probe(stock: Stock, target: Target, edit pivots: Int) -> Outcome<Recipe> {
-  var budget = Budget {
-    pivots: pivots_per_probe,
-    steps: steps_per_probe,
-    moves: moves_per_probe,
-    cells: cells_per_probe,
-  }
-
-  outcome = blending.find(stock, target, :any_answer, edit budget)
-  pivots += pivots_to_set_up + pivots_per_probe - budget.pivots
-  pivots += (cells_per_probe - budget.cells) / selecting.cells_per_pivot(stock.size)
-  outcome
+// Returns any recipe for the target that can be found with little work.
+fn probe(stock: Stock, target: Target) -> Outcome<Recipe> {
+  var budget = work.for_a_probe
+  blending.find(stock, target, :any_answer, edit budget)
 }
 
 // Returns the cheapest recipe that can be found for the same target.

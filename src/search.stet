@@ -3,6 +3,7 @@
 import ./lattice
 import ./nudging
 import ./simplex { Basis, Interval, Program, Vertex }
+import ./work { Budget }
 
 // A float's bound on a cost may be this far above the true one.
 const cost_error = 0.01
@@ -17,11 +18,6 @@ pub data Problem { total: Int, stocks: List<Int>, costs: List<Int>, limits: List
 pub fn Problem.sources(self) -> List<Size> { List.filled_by(@stocks.size, source => source) }
 
 pub type Goal = any_answer | cheapest
-
-// Work is counted and not timed, so that the same problem gets the same answer. The tree spends
-// pivots, and if it can't finish, the lattice spends steps and nudging spends moves. Selecting
-// among the sources spends cells.
-pub data Budget { pivots: Int, steps: Int = 0, moves: Int = 0, cells: Int = 0 }
 
 // With `gave_up`, the budget ran out first, and there may be an answer.
 pub type Outcome<T> = found(T) | impossible | gave_up
@@ -129,15 +125,15 @@ pub fn Problem.reduced(self) -> Problem? {
   if @stocks.sum() < @total { return none }
   var limits = List<Limit>()
   for limit in @limits {
-    Steps { base, size, counts } = in_steps(limit.weights)
+    Factored { base, factor, counts } = factored(limit.weights)
     most = (counts.max() else 0) * @total
-    low = max((limit.low - base * @total).ceil_div(size), 0)
-    high = min((limit.high - base * @total).floor_div(size), most)
+    low = max((limit.low - base * @total).ceil_div(factor), 0)
+    high = min((limit.high - base * @total).floor_div(factor), most)
     if low > high { return none }
     if low > 0 or high < most { limits.push(Limit { weights: counts, low, high }) }
   }
 
-  Problem { ..self, costs: in_steps(@costs).counts, limits }
+  Problem { ..self, costs: factored(@costs).counts, limits }
 }
 
 // The problem of what the `free` sources have to add to these amounts.
@@ -154,15 +150,15 @@ pub fn Problem.beyond(self, given: [Int], free: [Size]) -> Problem {
   }
 }
 
-// Each number is `base + size * count`.
-data Steps { base: Int, size: Int, counts: List<Int> }
+// Each number is `base + factor * count`.
+data Factored { base: Int, factor: Int, counts: List<Int> }
 
-fn in_steps(numbers: [Int]) -> Steps {
+fn factored(numbers: [Int]) -> Factored {
   base = numbers.min() else 0
-  var factor = 0
-  for number in numbers { factor = factor.gcd(number - base) }
-  size = max(factor, 1)
-  Steps { base, size, counts: numbers.map(number => (number - base) / size) }
+  var common = 0
+  for number in numbers { common = common.gcd(number - base) }
+  factor = max(common, 1)
+  Factored { base, factor, counts: numbers.map(number => (number - base) / factor) }
 }
 
 pub fn Problem.without_rounding(self) -> Program {

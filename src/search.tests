@@ -72,7 +72,7 @@ test "nudging never makes an answer wrong, dearer or impossible" (seed: u64) {
 
 // With one pivot, the tree stops at its root and leaves the rest to the lattice.
 fn on_the_lattice(problem: Problem, goal: Goal = :cheapest) -> Outcome<List<Int>> {
-  var budget = Budget { pivots: 1, steps: 40_000 }
+  var budget = Budget { pivots: 1, lattice_pivots: 40_000 }
   problem.solve(goal, edit budget)
 }
 

@@ -6,13 +6,11 @@
 // Ruling out one source does little if another is nearly like it. So the tree first asks whether
 // any of a group of similar sources is used, and only later which one.
 import ./likeness { Likeness }
-import ./search { are_in_stock, Budget, dot, Goal, interval, Limit, Outcome, Problem }
+import ./search { are_in_stock, dot, Goal, interval, Limit, Outcome, Problem }
 import ./simplex { Basis, Interval, Program, Vertex }
+import ./work { Budget }
 
 const nearly_nothing = 1e-6  // A smaller amount may be a zero with a rounding error.
-const cells_to_set_up = 30   // the work in a pivot, besides a cell for each source
-const pivots_to_set_up = 10  // the work in trying a set of sources, besides its pivots
-const shares = 8             // One set of sources gets this fraction of the work that's left.
 const most_groups = 6        // Each adds a row, so with more places, sources are chosen singly.
 
 // A source gives nothing, or at least its least, and no more than `most_used` give anything.
@@ -34,15 +32,12 @@ pub fn Selection.solve(self, goal: Goal, edit budget: Budget) -> Outcome<List<In
   }
 
   problem = @problem.reduced() else return :impossible
-  var tree = Tree { selection: Selection { ..self, problem }, goal, cells: budget.cells }
-  tree.grow()
-  budget.cells = tree.cells
+  var tree = Tree { selection: Selection { ..self, problem }, goal }
+  tree.grow(edit budget)
   amounts = tree.best?.amounts else return if tree.is_complete { :impossible } else { :gave_up }
   if not @allows(amounts) { panic("the tree tests its answers") }
   :found(amounts)
 }
-
-pub fn cells_per_pivot(sources: Size) -> Int { sources + cells_to_set_up }
 
 // Whether this could rule out any of the plain problem's answers.
 fn Selection.is_restrictive(self) -> Bool {
@@ -142,7 +137,6 @@ fn goes_before(a: Node, b: Node) -> Bool { (a.least_cost, -a.depth) < (b.least_c
 type Tree {
   selection: Selection,
   goal: Goal,
-  cells: Int,
   best: search.Answer? = none,
   is_complete: Bool = true,
   tried: Set<List<Size>> = Set(),
@@ -150,7 +144,7 @@ type Tree {
 
 // From each node, it goes on choosing sources until that leads nowhere, so that answers come early.
 // Then it takes up the cheapest node that's open.
-fn Tree.grow(edit self) {
+fn Tree.grow(edit self, edit budget: Budget) {
   selection = @selection
   problem = selection.problem
   @consider(selection.largest_first())
@@ -171,7 +165,7 @@ fn Tree.grow(edit self) {
 
   while (next.take() else open.pop(goes_before)) is some(node) {
     if @is_beaten(node.least_cost) { continue }
-    if @cells <= 0 {
+    if budget.cells <= 0 {
       @is_complete = false
       return
     }
@@ -185,7 +179,7 @@ fn Tree.grow(edit self) {
 
     var pivots = 0
     outcome = program.solve(bounds, node.basis, edit pivots)
-    @cells -= pivots * cells_per_pivot(bounds.size)
+    budget.charge_in_cells(pivots, bounds.size)
     if outcome is :stalled { @is_complete = false }
     :optimal(vertex) = outcome else continue
 
@@ -195,7 +189,7 @@ fn Tree.grow(edit self) {
     unsettled =
       problem.sources().filter(source => bounds[source].high > 0.0 and not settled.has(source))
     wanted = unsettled.filter(source => vertex.values[source] > nearly_nothing)
-    if wanted.size <= node.places() { @try_sources((settled + wanted).sorted()) }
+    if wanted.size <= node.places() { @try_sources((settled + wanted).sorted(), edit budget) }
 
     // Even if the vertex breaks no rule, whole amounts may need another source.
     source =
@@ -220,18 +214,17 @@ fn Tree.consider(edit self, amounts: [Int]) {
 }
 
 // Looks for the answer that uses all of these sources and no others.
-fn Tree.try_sources(edit self, used: [Size]) {
+fn Tree.try_sources(edit self, used: [Size], edit budget: Budget) {
   if not @tried.add(copy used) { return }
   var amounts = List.filled(@selection.leasts.size, 0)
   for source in used { amounts[source] = @selection.leasts[source] }
   problem = @selection.problem.beyond(amounts, used)
   if problem.total < 0 { return }
 
-  cells = cells_per_pivot(used.size)
-  share = max(@cells / shares / cells, 1)
-  var budget = Budget { pivots: share, steps: share, moves: share * cells / shares }
-  outcome = problem.solve(@goal, edit budget)
-  @cells -= (pivots_to_set_up + 2 * share - budget.pivots - budget.steps) * cells
+  share = budget.share_for_a_set(used.size)
+  var left = copy share
+  outcome = problem.solve(@goal, edit left)
+  budget.charge_for_a_set(used.size, share, left)
   if outcome is :gave_up { @is_complete = false }
   :found(extras) = outcome else return
 
