@@ -1,7 +1,7 @@
 // Turns a target and the free oil into a search, and its answer into a checked recipe.
 import ./oil { Liters, Property }
+import ./problem { Goal, Limit, Outcome, Problem }
 import ./recipe { Draw, Draws, Recipe }
-import ./search { Goal, Limit, Outcome, Problem }
 import ./selecting { Selection }
 import ./target { Range, Target, Volume }
 import ./work { Budget }

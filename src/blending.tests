@@ -117,8 +117,8 @@ fn costs_from(tanks: [Draw], target: Target) -> List<Int> {
   costs
 }
 
-// The tree finishes most such orders, so it's cut short here, as it would be for the hardest. Tanks
-// that differ only in fruitiness are what keep it busy.
+// Branching finishes most such orders, so it's cut short here, as it would be for the hardest.
+// Tanks that differ only in fruitiness are what keep it busy.
 test "an exact value from a few tanks costs at most 1% more than from the best three" (seed: u64) {
   var rng = random.new(seed)
   var stock = random_stock(edit rng, 6, 3_000)

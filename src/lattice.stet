@@ -1,10 +1,12 @@
 // Looks for answers by Lenstra's method, which suits a few sources with exact or narrow limits.
 //
-// Whole amounts that meet such limits lie far apart, on a slanted grid. The search's tree narrows
+// Whole amounts that meet such limits lie far apart, on a slanted grid. Branching narrows
 // one amount at a time, and can spend all of its work between the grid's points. This finds the
 // grid's own short steps, such as 8 more of one source for 5 and 3 less of two others, and then
 // chooses how many of each to take. Like nudging, it can find an answer, but can't rule one out.
-import ./search { are_in_stock, dot, Goal, interval, Limit, Problem }
+import ./problem {
+  are_in_stock, dot, Goal, interval, least_cost_at, Limit, Problem, round_to_total, whole,
+}
 import ./simplex { Interval, Program, Row, Vertex }
 import ./work { Budget }
 
@@ -26,13 +28,13 @@ pub fn find(
   claim if result is some(amounts) { are_in_stock(amounts, problem.stocks) }
 
   free = freest_sources(problem, vertex)
-  var kept = search.round_to_total(vertex.values, problem.total)
+  var kept = round_to_total(vertex.values, problem.total)
   for source in free { kept[source] = 0 }
 
   // The cost is one more limit, which closes in on the cheapest answer from both sides.
   var rest = problem.beyond(kept, free)
   rest.limits.insert(0, Limit { weights: copy rest.costs, low: 0, high: 0 })
-  floor = search.least_cost_at(vertex) - 1
+  floor = least_cost_at(vertex) - 1
   var too_low = floor, too_high = cost_to_beat else (dot(problem.costs, problem.stocks) + 1)
   var most = too_high - 1, grid = Grid.new(rest), best: List<Int>? = none
   while too_low < most < too_high and budget.lattice_pivots > 0 {
@@ -149,7 +151,7 @@ fn Grid.choose_counts(
   if open == 0 { return @answer_at(problem, counts) }
   last = open - 1
   (low, high) = try @extremes(program, one_at(last, counts.size), counts)
-  (least, most) = (search.whole(low.values[last].ceil()), search.whole(high.values[last].floor()))
+  (least, most) = (whole(low.values[last].ceil()), whole(high.values[last].floor()))
   for turn in 0..most - least + 1 {
     if @pivots_left <= 0 { break }
     count = (least + most).floor_div(2) + if turn % 2 == 0 { -turn / 2 } else { (turn + 1) / 2 }

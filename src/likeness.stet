@@ -1,5 +1,5 @@
 // How alike a problem's sources are, as its limits see them.
-import ./search { Problem }
+import ./problem { Problem, scaled_row }
 
 const nearness = 0.4  // A source is near if it's within this share of its group's radius.
 
@@ -7,7 +7,7 @@ const nearness = 0.4  // A source is near if it's within this share of its group
 pub type Likeness { points: List<List<F64>> }
 
 pub fn Likeness.new(problem: Problem) -> Likeness {
-  rows = problem.limits.map(search.scaled_row)
+  rows = problem.limits.map(scaled_row)
   Likeness { points: problem.sources().map(source => rows.map(row => row.weights[source])) }
 }
 

@@ -1,8 +1,8 @@
 // Looks for answers near some rounded amounts, by moving one unit at a time between two sources.
 //
-// Among similar sources, the search's tree has more cheap near misses than it can visit, and may
+// Among similar sources, branching has more cheap near misses than it can visit, and may
 // never reach an answer that's only a few units away. Nudging can find one, but can't rule one out.
-import ./search { are_in_stock, dot, Goal, Limit, Problem }
+import ./problem { are_in_stock, dot, Goal, Limit, Problem }
 import ./work { Budget }
 
 // Returns the cheapest answer that it finds, which costs less than `cost_to_beat`.

@@ -1,8 +1,8 @@
 // Finds the nearest targets that can be met, for an order that can't.
 import ./blending { fits, Stock }
 import ./oil { Hundredths, Level, Property }
+import ./problem { Outcome }
 import ./recipe { Recipe }
-import ./search { Outcome }
 import ./target { Range, TankCount, Target, Volume }
 import ./work
 

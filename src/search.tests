@@ -1,8 +1,9 @@
 import random
+import ./problem { Limit }
 
 fn cheapest(problem: Problem, pivots: Int = 100_000) -> Outcome<List<Int>> {
   var budget = Budget { pivots }
-  problem.solve(:cheapest, edit budget)
+  solve(problem, :cheapest, edit budget)
 }
 
 fn weigh(weights: [Int], amounts: [Int]) -> Int {
@@ -58,7 +59,7 @@ test "nudging never makes an answer wrong, dearer or impossible" (seed: u64) {
   var rng = random.new(seed)
   problem = small_problem(edit rng)
   var budget = Budget { pivots: 1, moves: 10_000 }
-  nudged = problem.solve(:cheapest, edit budget)
+  nudged = solve(problem, :cheapest, edit budget)
   if nudged is :found(amounts) { expect every_answer(problem).has(amounts) }
   match cheapest(problem, pivots: 1) {
     :found(plain) => {
@@ -70,10 +71,10 @@ test "nudging never makes an answer wrong, dearer or impossible" (seed: u64) {
   }
 }
 
-// With one pivot, the tree stops at its root and leaves the rest to the lattice.
+// With one pivot, branching stops at its root and leaves the rest to the lattice.
 fn on_the_lattice(problem: Problem, goal: Goal = :cheapest) -> Outcome<List<Int>> {
   var budget = Budget { pivots: 1, lattice_pivots: 40_000 }
-  problem.solve(goal, edit budget)
+  solve(problem, goal, edit budget)
 }
 
 test "the lattice finds the cheapest choice too, but never rules one out" (seed: u64) {

@@ -6,7 +6,8 @@
 // Ruling out one source does little if another is nearly like it. So the tree first asks whether
 // any of a group of similar sources is used, and only later which one.
 import ./likeness { Likeness }
-import ./search { are_in_stock, dot, Goal, interval, Limit, Outcome, Problem }
+import ./problem { are_in_stock, dot, Goal, interval, least_cost_at, Outcome, Problem, Solution }
+import ./search
 import ./simplex { Basis, Interval, Program, Vertex }
 import ./work { Budget }
 
@@ -22,10 +23,10 @@ pub data Selection { problem: Problem, leasts: List<Int>, most_used: Int }
 pub fn Selection.solve(self, goal: Goal, edit budget: Budget) -> Outcome<List<Int>> {
   claim if result is :found(amounts) { are_in_stock(amounts, @problem.stocks) }
 
-  if not @is_restrictive() { return @problem.solve(goal, edit budget) }
+  if not @is_restrictive() { return search.solve(@problem, goal, edit budget) }
 
   // The plain search is better at whole amounts among many sources, and its answer may do.
-  match @problem.solve(goal, edit budget) {
+  match search.solve(@problem, goal, edit budget) {
     :found(amounts) => if @allows(amounts) { return :found(amounts) }
     :impossible => return :impossible
     :gave_up => {}
@@ -137,7 +138,7 @@ fn goes_before(a: Node, b: Node) -> Bool { (a.least_cost, -a.depth) < (b.least_c
 type Tree {
   selection: Selection,
   goal: Goal,
-  best: search.Answer? = none,
+  best: Solution? = none,
   is_complete: Bool = true,
   tried: Set<List<Size>> = Set(),
 }
@@ -183,7 +184,7 @@ fn Tree.grow(edit self, edit budget: Budget) {
     if outcome is :stalled { @is_complete = false }
     :optimal(vertex) = outcome else continue
 
-    least_cost = max(node.least_cost, search.least_cost_at(vertex))
+    least_cost = max(node.least_cost, least_cost_at(vertex))
     if @is_beaten(least_cost) { continue }
     settled = node.settled()
     unsettled =
@@ -203,14 +204,12 @@ fn Tree.grow(edit self, edit budget: Budget) {
   }
 }
 
-fn Tree.is_beaten(self, least_cost: Int) -> Bool {
-  @best is some(answer) and (@goal is :any_answer or answer.cost <= least_cost)
-}
+fn Tree.is_beaten(self, least_cost: Int) -> Bool { @goal.rules_out(least_cost, @best) }
 
 fn Tree.consider(edit self, amounts: [Int]) {
   if not @selection.allows(amounts) { return }
   cost = dot(@selection.problem.costs, amounts)
-  if not @is_beaten(cost) { @best = search.Answer { amounts, cost } }
+  if not @is_beaten(cost) { @best = Solution { amounts, cost } }
 }
 
 // Looks for the answer that uses all of these sources and no others.
@@ -223,7 +222,7 @@ fn Tree.try_sources(edit self, used: [Size], edit budget: Budget) {
 
   share = budget.share_for_a_set(used.size)
   var left = copy share
-  outcome = problem.solve(@goal, edit left)
+  outcome = search.solve(problem, @goal, edit left)
   budget.charge_for_a_set(used.size, share, left)
   if outcome is :gave_up { @is_complete = false }
   :found(extras) = outcome else return

@@ -1,4 +1,5 @@
 import random
+import ./problem { Limit }
 
 fn run(
   selection: Selection,
