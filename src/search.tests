@@ -1,13 +1,9 @@
 import random
-import ./problem { Limit }
+import ./problem { Limit, limit_near, pinned, some_spread, weigh, with_large_numbers }
 
 fn cheapest(problem: Problem, pivots: Int = 100_000) -> Outcome<List<Int>> {
   var budget = Budget { pivots }
   solve(problem, :cheapest, edit budget)
-}
-
-fn weigh(weights: [Int], amounts: [Int]) -> Int {
-  List.filled_by(amounts.size, i => weights[i] * amounts[i]).sum()
 }
 
 // The model: every way to choose the amounts.
@@ -23,18 +19,12 @@ fn every_answer(problem: Problem) -> List<List<Int>> {
   })
 }
 
-// Each limit is near a mix of the sources, so that many are only just met or missed.
 fn small_problem(edit rng: random.Rng) -> Problem {
   size = 1 + rng.below(5)
-  spread = [2, 10, 1_000, 1_000_001][rng.below(4)]
+  spread = some_spread(edit rng)
   stocks = List.filled_by(size, _ => rng.below(6))
   mix = stocks.map(stock => rng.below(stock + 1))
-  limits = List.filled_by(rng.below(5), _ => {
-    weights = List.filled_by(size, _ => rng.below(spread))
-    low = weigh(weights, mix) + 1 - rng.below(spread)
-    Limit { weights, low, high: low + rng.below(2 * spread) }
-  })
-
+  limits = List.filled_by(rng.below(5), _ => limit_near(edit rng, mix, spread))
   Problem { total: max(mix.sum(), 1), stocks, costs: stocks.map(_ => rng.below(spread)), limits }
 }
 
@@ -100,11 +90,7 @@ test "the lattice meets several exact limits in large amounts, at no more than a
   var rng = random.new(seed)
   stocks = List.filled_by(3 + rng.below(4), _ => 1 + rng.below([1_000, 1_000_000][rng.below(2)]))
   planted = stocks.map(stock => 1 + rng.below(stock))
-  limits = List.filled_by(1 + rng.below(3), _ => {
-    weights = stocks.map(_ => rng.below(1_000))
-    Limit { weights, low: weigh(weights, planted), high: weigh(weights, planted) }
-  })
-
+  limits = List.filled_by(1 + rng.below(3), _ => pinned(stocks.map(_ => rng.below(1_000)), planted))
   costs = stocks.map(_ => rng.below(1_000))
   outcome = on_the_lattice(Problem { total: planted.sum(), stocks, costs, limits })
   expect outcome is :found(amounts) and weigh(costs, amounts) <= weigh(costs, planted)
@@ -143,18 +129,11 @@ test "a source that's an answer by itself is found whatever the budget" {
   expect cheapest(problem, pivots: 0) == :found([0, 0, 5, 0, 0])
 }
 
-// The planted answer empties its sources and pins each limit, so it's often the only one.
 test "large numbers never make a planted answer impossible" (seed: u64) {
   var rng = random.new(seed)
   for _ in 0..20 {
     stocks = List.filled_by(2 + rng.below(8), _ => 1 + rng.below(3_000_000))
-    planted = List.filled_by(stocks.size, i => if i < 3 { stocks[i] } else { 0 })
-    limits = [10_000, 1_000, 30_000, 1_000_000].map(most => {
-      weights = stocks.map(_ => [0, 1, most - 1, most, rng.below(most)][rng.below(5)])
-      Limit { weights, low: weigh(weights, planted), high: weigh(weights, planted) }
-    })
-
-    problem = Problem { total: planted.sum(), stocks, costs: limits[3].weights, limits }
+    (problem, _) = with_large_numbers(edit rng, stocks)
     expect problem.may_be_solvable()
     expect cheapest(problem, pivots: 300) is not :impossible
   }
@@ -168,12 +147,7 @@ test "a vertex that floats miss by a rounding error is still found" {
     [7_724, 30_000, 1, 29_999],
     [494_523, 0, 1, 1],
   ]
-  limits = rows.map(weights => Limit {
-    weights,
-    low: weigh(weights, planted),
-    high: weigh(weights, planted),
-  })
-
+  limits = rows.map(weights => pinned(weights, planted))
   stocks = planted[..3] + [970_017]
   problem = Problem { total: planted.sum(), stocks, costs: rows[3], limits }
   expect problem.may_be_solvable()

@@ -1,5 +1,5 @@
 import random
-import ./problem { Limit }
+import ./problem { Limit, limit_near, some_spread, weigh, with_large_numbers }
 
 fn run(
   selection: Selection,
@@ -8,10 +8,6 @@ fn run(
 ) -> Outcome<List<Int>> {
   var budget = Budget { pivots: 100_000, cells }
   selection.solve(goal, edit budget)
-}
-
-fn weigh(weights: [Int], amounts: [Int]) -> Int {
-  List.filled_by(amounts.size, i => weights[i] * amounts[i]).sum()
 }
 
 // The model: every way to choose the amounts.
@@ -32,20 +28,18 @@ fn every_answer(selection: Selection) -> List<List<Int>> {
   })
 }
 
-// Each limit is near a mix of the sources, and many have only one end that matters.
+// Many of its limits have only one end that matters.
 fn small_selection(edit rng: random.Rng) -> Selection {
   size = 1 + rng.below(6)
-  spread = [2, 10, 1_000, 1_000_001][rng.below(4)]
+  spread = some_spread(edit rng)
   stocks = List.filled_by(size, _ => rng.below(7))
   mix = stocks.map(stock => rng.below(2) * rng.below(stock + 1))
   limits = List.filled_by(rng.below(4), _ => {
-    weights = List.filled_by(size, _ => rng.below(spread))
-    low = weigh(weights, mix) + 1 - rng.below(spread)
-    high = low + rng.below(2 * spread)
+    limit = limit_near(edit rng, mix, spread)
     match rng.below(3) {
-      0 => Limit { weights, low: 0, high }
-      1 => Limit { weights, low, high: 100 * spread }
-      else => Limit { weights, low, high }
+      0 => Limit { ..limit, low: 0 }
+      1 => Limit { ..limit, high: 100 * spread }
+      else => limit
     }
   })
 
@@ -150,19 +144,14 @@ test "nor are sources that are nearly alike" {
   expect run(selection, cells: 200_000) is :impossible
 }
 
-// The planted answer empties its sources, pins each limit and has no source to spare.
+// The planted answer has no source to spare.
 test "large numbers never make a planted answer impossible, or a dearer one cheapest" (seed: u64) {
   var rng = random.new(seed)
   for _ in 0..10 {
     stocks = List.filled_by(4 + rng.below(5), _ => 1 + rng.below([3, 3_000_000][rng.below(2)]))
-    planted = List.filled_by(stocks.size, i => if i < 3 { stocks[i] } else { 0 })
-    limits = [10_000, 1_000, 30_000, 1_000_000].map(most => {
-      weights = stocks.map(_ => [0, 1, most - 1, most, rng.below(most)][rng.below(5)])
-      Limit { weights, low: weigh(weights, planted), high: weigh(weights, planted) }
-    })
-
+    (drawn, planted) = with_large_numbers(edit rng, stocks)
     costs = stocks.map(_ => rng.below(1_000_000))
-    problem = Problem { total: planted.sum(), stocks, costs, limits }
+    problem = Problem { ..drawn, costs }
     least = planted[..3].min() else panic("three sources were planted")
     selection = Selection { problem, leasts: List.filled(stocks.size, least), most_used: 3 }
     var budget = Budget { pivots: 0, cells: 1_000_000 }
