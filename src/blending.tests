@@ -1,6 +1,6 @@
 import random
 import ./oil { Hundredths, Oil }
-import ./samples { every_three, mix, random_stock, summary }
+import ./samples { every_three, Filling, in_lots, mix, random_stock, summary }
 import ./target { Range }
 
 fn planned(stock: Stock, target: Target) -> Text {
@@ -60,28 +60,18 @@ test "finds a recipe in a full cellar whenever one was planted there, and one no
   })
 }
 
-// A few lots of oil, each with one price, in tanks whose levels are measured a little differently.
-fn similar_stock(edit rng: random.Rng, lots: Size, tanks: Size, spread: Size) -> Draws {
-  bought = random_stock(edit rng, lots, 1)
-  List.filled_by(tanks, i => {
-    lot = bought[i % lots].oil
-    Draw {
-      tank: "t{i}",
-      liters: 2_000 + rng.below(10_000),
-      oil: Oil {
-        ..lot,
-        acidity: lot.acidity + Hundredths.units(rng.below(2)),
-        fruitiness: lot.fruitiness + Hundredths.units(rng.below(spread + 1)),
-      },
-    }
-  })
-}
-
 // The seeds are fixed, since a search with a budget can't promise this of every cellar.
 test "finds a recipe that was planted among similar tanks, and one at most 1% dearer" {
   var rng = random.new(u64(each(0..8)))
   (lots, tanks) = each((3, 12), (8, 40), (10, oil.max_tanks))
-  stock = similar_stock(edit rng, lots, tanks, each(2, 10))
+  spread = each(2, 10)
+  oils = random_stock(edit rng, lots, 1).map(lot => lot.oil)
+  stock = in_lots(oils, tanks / lots, _ => Filling {
+    liters: 2_000 + rng.below(10_000),
+    acidity: rng.below(2),
+    fruitiness: rng.below(spread + 1),
+  })
+
   planted = stock[..3].map(free => Draw { ..free, liters: 100 + rng.below(1_900) })
   target = Target {
     liters: planted.sum(draw => draw.liters),

@@ -1,13 +1,24 @@
 import random
 import ./oil { Acidity, Fruitiness, Harvest, Hundredths, Level, Name, Oil, Property }
 import ./recipe { Draw }
-import ./samples { in_lots, in_three_tanks_each, mix, random_stock, summary }
+import ./samples { Filling, in_lots, mix, random_stock, summary }
 import ./target { EachTank, Range }
 
 const low_acidity = Target { liters: 100, acidity: Range { max: 0.40 } }
 
 fn offer_from(stock: Stock, wanted: Target = low_acidity) -> Offer {
   Offer.plan(stock, wanted) else panic("there's no offer")
+}
+
+// Everything in an offer but which tanks it draws on: why it's relaxed, and each target and cost.
+fn listing(offer: Offer) -> (Shortfall?, List<(Target, Hundredths)>) {
+  reason: Shortfall? = if offer.terms is :relaxed(shortfall, _) { shortfall } else { none }
+  (reason, offer.recipes().map(recipe => (recipe.target, recipe.total_cost())))
+}
+
+fn tank(name: Name, liters: Volume, levels: (Acidity, Fruitiness, Harvest, Level)) -> Draw {
+  (acidity, fruitiness, harvest, cost) = levels
+  Draw { tank: name, liters, oil: Oil { acidity, fruitiness, harvest, cost } }
 }
 
 test "an order that can be met is never relaxed, and takes a plain yes" {
@@ -62,27 +73,17 @@ test "a search that runs out of work says so, and still offers something close" 
 
 // ## Misses that tie
 
-// Each of an offer's targets, with its draws and what they cost.
-fn listing(offer: Offer) -> List<(Target, Text, Hundredths)> {
-  offer.recipes().map(recipe => (recipe.target, summary(recipe), recipe.total_cost()))
-}
-
-fn tank(name: Name, liters: Volume, levels: (Acidity, Fruitiness, Harvest, Level)) -> Draw {
-  (acidity, fruitiness, harvest, cost) = levels
-  Draw { tank: name, liters, oil: Oil { acidity, fruitiness, harvest, cost } }
-}
-
 test "of two tanks that miss the acidity equally, the one that's closer in fruitiness is offered" {
   wanted = Target { liters: 100, acidity: Range { min: 0.40, max: 0.60 }, max_tanks: 1 }
   gentle = offer_from(mix(100, 100), Target { ..wanted, fruitiness: Range { max: 2.90 } })
   mild = Target { ..wanted, acidity: Range { min: 0.20, max: 0.60 }, fruitiness: Range { max: 3 } }
-  expect gentle.terms is :relaxed(:impossible, _)
-  expect listing(gentle) == [(mild, "100 mild", 800)]
+  expect listing(gentle) == (:impossible, [(mild, 800)])
+  expect gentle.recipes().map(summary) == ["100 mild"]
 
   fruity = offer_from(mix(100, 100), Target { ..wanted, fruitiness: Range { min: 6.10 } })
   sharp = Target { ..wanted, acidity: Range { min: 0.40, max: 0.80 }, fruitiness: Range { min: 6 } }
-  expect fruity.terms is :relaxed(:impossible, _)
-  expect listing(fruity) == [(sharp, "100 sharp", 500)]
+  expect listing(fruity) == (:impossible, [(sharp, 500)])
+  expect fruity.recipes().map(summary) == ["100 sharp"]
 }
 
 test "so is the one of two that miss an exact acidity equally, with no limits on the draws" {
@@ -106,8 +107,8 @@ test "so is the one of two that miss an exact acidity equally, with no limits on
     fruitiness: Range { min: 4.50 },
   }
 
-  expect offer.terms is :relaxed(:impossible, _)
-  expect listing(offer) == [(looser, "1 t2", 11.98)]
+  expect listing(offer) == (:impossible, [(looser, 11.98)])
+  expect offer.recipes().map(summary) == ["1 t2"]
 }
 
 // ## Exact values
@@ -153,11 +154,27 @@ test "a smaller volume that meets an exact acidity is the first alternative" {
   ]
 
   larger = offer_from(stock, Target { ..wanted, liters: 20_000 })
-  expect larger.terms is :relaxed(:impossible, _)
-  expect listing(larger)[0] == (Target { ..wanted, liters: 19_998 }, "17776 c, 2222 d", 159_984)
+  (reason, alternatives) = listing(larger)
+  expect reason == :impossible and alternatives[0] == (Target { ..wanted, liters: 19_998 }, 159_984)
+  expect summary(larger.recipes()[0]) == "17776 c, 2222 d"
 }
 
 // ## Tanks that are alike
+
+// The server plans from its tanks in order of name, which keeps each lot's together.
+fn offer_from_lots(
+  oils: [Oil],
+  tanks_each: Size,
+  wanted: Target,
+  fill: fn(Size) -> Filling,
+) -> Offer {
+  offer_from(in_lots(oils, tanks_each, fill).sorted_by(free => free.tank), wanted)
+}
+
+// Each tank is a hundredth fruitier than the one before, and every other one is more acid.
+fn drifting(number: Size, liters: Volume) -> Filling {
+  Filling { liters, acidity: number % 2, fruitiness: number }
+}
 
 test "oil that fills several tanks is still blended at the lowest cost" {
   oils: List<Oil> = [
@@ -166,7 +183,7 @@ test "oil that fills several tanks is still blended at the lowest cost" {
     Oil { acidity: 0.80, fruitiness: 7, harvest: 2026, cost: 6 },
   ]
   wanted = Target { liters: 1_000, acidity: Range { max: 0.60 }, fruitiness: Range { min: 6 } }
-  offer = offer_from(in_three_tanks_each(oils, 1_000), wanted)
+  offer = offer_from_lots(oils, 3, wanted, _ => Filling { liters: 1_000 })
   expect offer.accepted_by(:accept)?.recipe.total_cost() == 6_292  // for 144, 428 and 428 liters
 }
 
@@ -177,7 +194,7 @@ test "oil that fills several tanks doesn't get an order relaxed" {
     Oil { acidity: 0.40, fruitiness: 2, harvest: 2026, cost: 5 },
   ]
   wanted = Target { liters: 500, acidity: Range { max: 0.50 }, fruitiness: Range { min: 4.50 } }
-  offer = offer_from(in_three_tanks_each(oils, 1_000), wanted)
+  offer = offer_from_lots(oils, 3, wanted, _ => Filling { liters: 1_000 })
   expect offer.accepted_by(:accept)?.recipe.total_cost() == 3_168  // for 188, 292 and 20 liters
 }
 
@@ -188,7 +205,7 @@ test "tanks that differ only a little are still blended at the lowest cost" {
     Oil { acidity: 0.20, fruitiness: 5, harvest: 2026, cost: 9 },
   ]
   wanted = Target { liters: 1_000, acidity: Range { max: 0.60 }, fruitiness: Range { min: 4 } }
-  offer = offer_from(in_three_tanks_each(oils, 1_000, step: 0.10), wanted)
+  offer = offer_from_lots(oils, 3, wanted, i => Filling { liters: 1_000, fruitiness: 10 * i })
   expect offer.accepted_by(:accept)?.recipe.total_cost() == 5_669  // for 2, 665 and 333 liters
 }
 
@@ -199,14 +216,8 @@ test "tanks that differ only a little don't get an order relaxed" {
     Oil { acidity: 0.70, fruitiness: 7, harvest: 2026, cost: 10 },
   ]
   wanted = Target { liters: 1_000, acidity: Range { max: 0.60 }, fruitiness: Range { min: 3.50 } }
-  offer = offer_from(in_three_tanks_each(oils, 1_000, step: 0.10), wanted)
+  offer = offer_from_lots(oils, 3, wanted, i => Filling { liters: 1_000, fruitiness: 10 * i })
   expect offer.accepted_by(:accept)?.recipe.total_cost() == 8_336  // for 666 and 334 liters
-}
-
-// Everything in an offer but which tanks it draws on.
-fn quote(offer: Offer) -> (Shortfall?, List<(Target, Hundredths)>) {
-  reason: Shortfall? = if offer.terms is :relaxed(shortfall, _) { shortfall } else { none }
-  (reason, offer.recipes().map(recipe => (recipe.target, recipe.total_cost())))
 }
 
 test "sharing each oil among several tanks changes no offer's targets or costs" (seed: u64) {
@@ -222,7 +233,7 @@ test "sharing each oil among several tanks changes no offer's targets or costs" 
     fruitiness: Range { min: Hundredths.units(250 + rng.below(400)) },
   }
 
-  expect quote(offer_from(shared_out, wanted)) == quote(offer_from(lots, wanted))
+  expect listing(offer_from(shared_out, wanted)) == listing(offer_from(lots, wanted))
 }
 
 test "a range isn't loosened too far among a hundred tanks" {
@@ -242,7 +253,7 @@ test "a range isn't loosened too far among a hundred tanks" {
     max_tanks: 2,
   }
 
-  (reason, alternatives) = quote(offer_from(in_lots(lots, 20, 20_000), wanted))
+  (reason, alternatives) = listing(offer_from_lots(lots, 20, wanted, i => drifting(i, 20_000)))
   expect reason == :impossible
   expect alternatives == [
     (Target { ..wanted, acidity: Range { max: 0.34 } }, 112_078.40),
@@ -270,7 +281,7 @@ test "nor among forty, with a limit on the cost" {
     max_tanks: 3,
   }
 
-  (reason, alternatives) = quote(offer_from(in_lots(lots, 8, 20_000), wanted))
+  (reason, alternatives) = listing(offer_from_lots(lots, 8, wanted, i => drifting(i, 20_000)))
   expect reason == :impossible
   expect alternatives == [(Target { ..wanted, acidity: Range { max: 0.41 } }, 22_747.90)]
 }
@@ -293,7 +304,7 @@ test "each range that's enough to loosen by itself is offered, among sixty tanks
     max_tanks: 3,
   }
 
-  (reason, alternatives) = quote(offer_from(in_lots(lots, 10, 10_000), wanted))
+  (reason, alternatives) = listing(offer_from_lots(lots, 10, wanted, i => drifting(i, 10_000)))
   expect reason == :impossible
   expect alternatives == [
     (Target { ..wanted, acidity: Range { max: 0.68 } }, 30_750),

@@ -14,22 +14,24 @@ pub fn mix(mild_liters: Volume, sharp_liters: Volume) -> Draws {
   ]
 }
 
-// Each of these oils fills three tanks, and is `step` fruitier in each than in the one before.
-pub fn in_three_tanks_each(oils: [Oil], liters: Volume, step: Hundredths = 0) -> Draws {
-  List.filled_by(3 * oils.size, i => {
-    lot = oils[i / 3]
-    Draw { tank: "t{i}", liters, oil: Oil { ..lot, fruitiness: lot.fruitiness + step * (i % 3) } }
-  })
-}
+// What one tank of a lot holds, and by how many hundredths it measures above the lot's oil.
+pub data Filling { liters: Volume, acidity: Size = 0, fruitiness: Size = 0 }
 
-// Each oil fills tanks a0, a1 and so on, or b0 for the next. Tank number i is i hundredths
-// fruitier, and if i is odd, a hundredth more acid.
-pub fn in_lots(oils: [Oil], tanks: Size, liters: Volume) -> Draws {
-  List.filled_by(oils.size * tanks, at => {
-    (lot, i) = (oils[at / tanks], at % tanks)
-    acidity = lot.acidity + Hundredths.units(i % 2)
-    oil = Oil { ..lot, acidity, fruitiness: lot.fruitiness + Hundredths.units(i) }
-    Draw { tank: "{Char(u8('a' + at / tanks))}{i}", liters, oil }
+// Each oil is a lot that fills several tanks, and `fill` is given a tank's number within its lot.
+// The lots take turns, so the tanks are a00, b00 and so on, and then a01 and b01.
+pub fn in_lots(oils: [Oil], tanks_each: Size, fill: fn(Size) -> Filling) -> Draws {
+  List.filled_by(oils.size * tanks_each, at => {
+    (lot, number) = (at % oils.size, at / oils.size)
+    filling = fill(number)
+    Draw {
+      tank: "{Char(u8('a' + lot))}{number.zero_pad(2)}",
+      liters: filling.liters,
+      oil: Oil {
+        ..oils[lot],
+        acidity: oils[lot].acidity + Hundredths.units(filling.acidity),
+        fruitiness: oils[lot].fruitiness + Hundredths.units(filling.fruitiness),
+      },
+    }
   })
 }
 
