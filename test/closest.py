@@ -17,32 +17,26 @@ from collections import Counter
 from concurrent.futures import ThreadPoolExecutor
 
 sys.dont_write_bytecode = True
-from load import MAX_TANKS, PROPERTIES, Client, ask, average, extreme_oil, hundredths, qualifies, server, usual_oil
+from support.checks import ask, average, qualifies
+from support.protocol import MAX_TANKS, PROPERTIES, hundredths
+from support.samples import drifting_lots, extreme_oil, hardest_target, unlike, usual_oil, whole_tanks
+from support.server import Client, server
 
 
-def in_lots(rng):
-    """Each lot fills several tanks, which are measured a little differently."""
-    lots, each = rng.choice([(5, 8), (6, 10), (5, 20), (10, 10), (10, 20)])
-    tanks, liters = {}, rng.choice([10_000, 20_000, None])
-    for lot in range(lots):
-        oil = usual_oil(rng)
-        for i in range(each):
-            measured = {"acidity": oil["acidity"] + hundredths(i % 2), "fruitiness": oil["fruitiness"] + hundredths(i)}
-            tanks[f"t{lot}-{i}"] = {"liters": liters or rng.randint(500, 20_000), "oil": {**oil, **measured}}
-    return tanks
+def cellar_in_lots(rng):
+    return drifting_lots(rng, *rng.choice([(5, 8), (6, 10), (5, 20), (10, 10), (10, 20)]))
 
 
-def unlike(*sizes):
+def unlike_cellar(*sizes):
     def cellar(rng):
-        most = rng.choice([300, 10_000, 10_000, 200_000])
-        return {f"t{i}": {"liters": rng.randint(1, most), "oil": usual_oil(rng)} for i in range(rng.choice(sizes))}
+        most_liters = rng.choice([300, 10_000, 10_000, 200_000])
+        return unlike(rng, rng.choice(sizes), usual_oil, most_liters)
 
     return cellar
 
 
 def fullest_cellar(rng):
-    make_oil, most = rng.choice([usual_oil, extreme_oil]), rng.choice([300, 50_000, 150_000])
-    return {f"t{i}": {"liters": rng.randint(1, most), "oil": make_oil(rng)} for i in range(MAX_TANKS)}
+    return unlike(rng, MAX_TANKS, rng.choice([usual_oil, extreme_oil]), rng.choice([300, 50_000, 150_000]))
 
 
 def narrow_order(rng, tanks):
@@ -80,15 +74,8 @@ def exact_order(rng, tanks):
 
 
 def hardest_order(rng, tanks):
-    """It pins two to four averages of some full tanks, with limits that they only just meet or miss."""
-    mix = [{"tank": name, "liters": tanks[name]["liters"]} for name in rng.sample(sorted(tanks), rng.choice([4, 8, 25, 60]))]
-    levels = {name: round(average(tanks, mix, name), 2) for name in rng.sample(PROPERTIES, rng.randint(2, 4))}
-    return {
-        "liters": sum(draw["liters"] for draw in mix),
-        "min_draw": min(draw["liters"] for draw in mix),
-        "max_tanks": len(mix) - rng.randrange(2),
-        **{name: {"min": level, "max": level} for name, level in levels.items()},
-    }
+    mix = whole_tanks(rng, tanks, rng.choice([4, 8, 25, 60]))
+    return hardest_target(rng, tanks, mix, exact=rng.sample(PROPERTIES, rng.randint(2, 4)))
 
 
 def widened(ends, by):
@@ -187,10 +174,8 @@ def audit(title, make_cellar, make_order, cellars):
     """Prints what fell short, and returns how many offers did."""
     rng, audits = random.Random(8), []
     for i in range(cellars):
-        with server(f"{title} {i}"), ThreadPoolExecutor(4) as pool:
-            tanks, client = make_cellar(rng), Client()
-            for name, tank in tanks.items():
-                client.call("set_tank", tank=name, **tank)
+        tanks = make_cellar(rng)
+        with server(f"{title} {i}", tanks), ThreadPoolExecutor(4) as pool:
             orders = [make_order(rng, tanks) for _ in range(10)]
             orders = [order for order in orders if any(qualifies(**tank, target=order) for tank in tanks.values())]
             audits += pool.map(lambda order: Audit(tanks, order), orders)
@@ -204,10 +189,10 @@ def audit(title, make_cellar, make_order, cellars):
 
 if __name__ == "__main__":
     kinds = [
-        ("exact values, 3 to 8 tanks", unlike(3, 4, 5, 6, 7, 8), exact_order, 6),
-        ("exact values, 12 to 200 tanks", unlike(12, 40, 200), exact_order, 1),
-        ("narrow ranges, lots", in_lots, narrow_order, 2),
-        ("narrow ranges, unlike tanks", unlike(40, 100, 200), narrow_order, 1),
+        ("exact values, 3 to 8 tanks", unlike_cellar(3, 4, 5, 6, 7, 8), exact_order, 6),
+        ("exact values, 12 to 200 tanks", unlike_cellar(12, 40, 200), exact_order, 1),
+        ("narrow ranges, lots", cellar_in_lots, narrow_order, 2),
+        ("narrow ranges, unlike tanks", unlike_cellar(40, 100, 200), narrow_order, 1),
     ]
     times = int(sys.argv[1]) if len(sys.argv) > 1 else 1
     if times >= 4:

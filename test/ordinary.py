@@ -12,21 +12,10 @@ from collections import Counter
 from itertools import combinations
 
 sys.dont_write_bytecode = True
-from load import PROPERTIES, Client, ask, hundredths, qualifies, server, usual_oil
-
-TANKS = 40
-
-
-def cellar(rng, is_from_lots):
-    """With lots, each of eight oils fills five tanks, which are measured a little differently."""
-    lots, tanks = [usual_oil(rng) for _ in range(8 if is_from_lots else TANKS)], {}
-    most_liters = rng.choice([15_000, 30_000, 60_000])
-    for i in range(TANKS):
-        oil = dict(lots[i % len(lots)])
-        oil["acidity"] += hundredths(rng.randrange(2))
-        oil["fruitiness"] += hundredths(rng.randrange(10))
-        tanks[f"t{i}"] = {"liters": rng.randint(100, most_liters), "oil": oil}
-    return tanks
+from support.checks import ask, qualifies
+from support.protocol import PROPERTIES, hundredths
+from support.samples import scattered_lots
+from support.server import Client, server
 
 
 def ordinary_order(rng):
@@ -95,9 +84,8 @@ def main(cellars):
     with server("ordinary"):
         client = Client()
         for i in range(cellars):
-            tanks = cellar(rng, is_from_lots=i % 2)
-            for name, tank in tanks.items():
-                client.call("set_tank", tank=name, **tank)
+            tanks = scattered_lots(rng, lots=8, tanks_each=5) if i % 2 else scattered_lots(rng, lots=40, tanks_each=1)
+            client.set_tanks(tanks)
             for _ in range(10):
                 target, started = ordinary_order(rng), time.monotonic()
                 params = ask(client, tanks, target)["params"]
