@@ -9,13 +9,13 @@ import statistics
 import sys
 import time
 from collections import Counter
-from itertools import combinations
 
 sys.dont_write_bytecode = True
-from support.checks import ask, qualifies
-from support.protocol import PROPERTIES, hundredths
+from support.checks import ask
+from support.protocol import hundredths
 from support.samples import scattered_lots
 from support.server import Client, server
+from support.split_liters import least_cost
 
 
 def ordinary_order(rng):
@@ -38,47 +38,6 @@ def ordinary_order(rng):
     return target
 
 
-def corners(liters, least, stocks, cuts):
-    """The corners of the draws whose weighted sum is at most 0 for each cut, and that fit the stocks."""
-    size = len(stocks)
-    spare = liters - size * least
-    points = [([least + spare * (i == j) for j in range(size)], set(range(size)) - {i}) for i in range(size)]
-    tops = [[(i == j) - stock / liters for j in range(size)] for i, stock in enumerate(stocks) if stock < liters]
-    for side, weights in enumerate(cuts + tops, size):
-        sums = [sum(map(float.__mul__, weights, point)) - 1e-6 for point, _ in points]
-        inside = [(at, *point) for at, point in zip(sums, points) if at <= 0]
-        outside = [(at, *point) for at, point in zip(sums, points) if at > 0]
-        points = [(point, sides) for _, point, sides in inside] + [
-            ([x + (y - x) * at / (at - other_at) for x, y in zip(point, other)], sides & other_sides | {side})
-            for at, point, sides in inside
-            for other_at, other, other_sides in outside
-            if len(sides & other_sides) >= size - 2
-        ]
-        if not points:
-            break
-    return [point for point, _ in points]
-
-
-def least_cost(tanks, target, known=10**12):
-    """The least that the target could cost with split liters, or `known` if nothing is cheaper."""
-    liters, least, best = target["liters"], float(target["min_draw"]), float(known)
-    ends = [(name, sign, end[key]) for name, end in target.items() if name in PROPERTIES
-            for key, sign in [("min", -1), ("max", 1)] if key in end]
-    usable = [
-        (tank["liters"], float(tank["oil"]["cost"]), *(float(sign * (tank["oil"][name] - end)) for name, sign, end in ends))
-        for tank in tanks.values()
-        if qualifies(tank["liters"], tank["oil"], target)
-    ]
-    for size in range(1, min(target["max_tanks"], liters // target["min_draw"]) + 1):
-        for chosen in combinations(usable, size):
-            stocks, costs, *cuts = zip(*chosen)
-            if sum(stocks) < liters or min(costs) * liters >= best or any(min(cut) > 0 for cut in cuts):
-                continue
-            for point in corners(liters, least, stocks, [[cost - best / liters for cost in costs]] + cuts):
-                best = min(best, sum(map(float.__mul__, costs, point)))
-    return best
-
-
 def main(cellars):
     rng, outcomes, seconds, excesses = random.Random(5), Counter(), [], []
     with server("ordinary"):
@@ -92,10 +51,12 @@ def main(cellars):
                 seconds.append(time.monotonic() - started)
                 outcomes[params.get("reason", "confirm")] += 1
                 if params.get("reason") == "impossible":
-                    assert least_cost(tanks, target) == 10**12, target
+                    assert least_cost(tanks, target) is None, target
                 if recipe := params.get("recipe"):
                     # Starting above the recipe's cost tests the comparison too, which has to reach it.
-                    excesses.append(recipe["total_cost"] / least_cost(tanks, target, recipe["total_cost"] + 1) - 1)
+                    least = least_cost(tanks, target, at_most=float(recipe["total_cost"] + 1))
+                    assert least is not None, target
+                    excesses.append(recipe["total_cost"] / least - 1)
                     assert -1e-9 <= excesses[-1] <= 0.01, target
 
     print(dict(outcomes), f"at most {max(excesses):.3%} dearer than with split liters")
