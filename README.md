@@ -1,30 +1,78 @@
 # Olive oil blend planner
 
-A server that finds low-cost blends for concurrent orders from shared tanks. It offers each recipe
-by callback, or a smaller volume, a looser range or more tanks if the order can't be met. Accepting
-a recipe reserves its oil, and the calls that needed that oil are recalculated.
+This is a server for an olive oil producer whose tanks differ in acidity, fruitiness, harvest and
+cost. A sales program sends it orders, each with a volume and acceptable ranges, and it finds a
+cheap recipe in whole liters for each. If an order can't be met, it offers a smaller volume, a
+looser range or more tanks instead. Accepting a recipe reserves its oil, and any other orders that
+needed that oil are planned again.
+
+## Planning a first blend
+Build the server and start it, from this folder:
 
     stet build
     tmp/main --listen 127.0.0.1:7400 --data data
 
-Tanks, reservations and poured orders' names are saved in the `--data` folder. There's no sign-in,
-since the server is for a trusted network.
+It's ready when it prints `listening on 127.0.0.1:7400`, and Ctrl-C stops it. It saves its tanks,
+reservations and poured orders' names in the `--data` folder, and on a first start it warns that it
+has no data or backup yet. There's no sign-in, so run it only on a trusted network.
 
-## A session
-The protocol is JSON-RPC 2.0 over TCP, with one message on each line, and both ends make calls.
-Send the `>` lines with any TCP client. Here there's too little mild oil for 150 liters at 0.3%
-acidity, so the caller is offered 120 liters or 0.4%, and takes the first.
+The protocol is JSON-RPC 2.0 over TCP, with one message on each line. In a second terminal, use bash
+to connect, and to define `send`, which sends one line and prints the line that comes back:
 
-    > {"jsonrpc":"2.0","id":"t1","method":"set_tank","params":{"tank":"mild","liters":100,"oil":{"acidity":0.2,"fruitiness":3,"harvest":2026,"cost":8}}}
-    < {"jsonrpc":"2.0","id":"t1","result":true}
-    > {"jsonrpc":"2.0","id":"t2","method":"set_tank","params":{"tank":"sharp","liters":100,"oil":{"acidity":0.8,"fruitiness":6,"harvest":2025,"cost":5}}}
-    < {"jsonrpc":"2.0","id":"t2","result":true}
-    > {"jsonrpc":"2.0","id":"b1","method":"blend","params":{"order":"A-17","target":{"liters":150,"acidity":{"max":0.3}}}}
-    < {"jsonrpc":"2.0","id":1,"method":"relax","params":{"call":"b1","order":"A-17","reason":"impossible","alternatives":[{"target":{"liters":120,"acidity":{"max":0.30},…},{"target":{"liters":150,"acidity":{"max":0.40},…}]}}
-    > {"jsonrpc":"2.0","id":1,"result":{"choice":0}}
-    < {"jsonrpc":"2.0","id":"b1","result":{"order":"A-17","is_relaxed":true,"recipe":{"target":{"liters":120,…},"draws":[{"tank":"mild","liters":100},{"tank":"sharp","liters":20}],"blend":{"acidity":0.3000,"fruitiness":3.5000,"harvest":2025.8333,"cost":7.5000},"total_cost":900.00}}}
+    exec 3<>/dev/tcp/127.0.0.1/7400
+    send() { echo "$1" >&3; read -r reply <&3; echo "$reply"; }
+
+Below, each reply is shown as a comment, so you can paste a block whole. First fill two tanks:
+
+    send '{"jsonrpc":"2.0","id":"t1","method":"set_tank","params":{"tank":"mild","liters":100,"oil":{"acidity":0.2,"fruitiness":3,"harvest":2026,"cost":8}}}'
+    # {"jsonrpc":"2.0","id":"t1","result":true}
+    send '{"jsonrpc":"2.0","id":"t2","method":"set_tank","params":{"tank":"sharp","liters":100,"oil":{"acidity":0.8,"fruitiness":6,"harvest":2025,"cost":5}}}'
+    # {"jsonrpc":"2.0","id":"t2","result":true}
+
+Now order 150 liters with at most 0.3% acidity. There's too little mild oil for that, so the server
+calls back with two alternatives: 120 liters for 900.00, or 0.4% acidity for 1,050.00.
+
+    send '{"jsonrpc":"2.0","id":"b1","method":"blend","params":{"order":"A-17","target":{"liters":150,"acidity":{"max":0.3}}}}'
+    # {"jsonrpc":"2.0","id":1,"method":"relax","params":{"call":"b1","order":"A-17","reason":"impossible","alternatives":[{"target":{"liters":120,"acidity":{"max":0.30},"fruitiness":{},"harvest":{},"cost":{}},"draws":[{"tank":"mild","liters":100},{"tank":"sharp","liters":20}],"blend":{"acidity":0.3000,"fruitiness":3.5000,"harvest":2025.8333,"cost":7.5000},"total_cost":900.00},{"target":{"liters":150,"acidity":{"max":0.40},"fruitiness":{},"harvest":{},"cost":{}},"draws":[{"tank":"mild","liters":100},{"tank":"sharp","liters":50}],"blend":{"acidity":0.4000,"fruitiness":4.0000,"harvest":2025.6667,"cost":7.0000},"total_cost":1050.00}]}}
+
+Answer that callback by its id, and choose the first. The reply is the `blend` call's result, and
+100 liters of mild and 20 of sharp are now reserved for the order.
+
+    send '{"jsonrpc":"2.0","id":1,"result":{"choice":0}}'
+    # {"jsonrpc":"2.0","id":"b1","result":{"order":"A-17","is_relaxed":true,"recipe":{"target":{"liters":120,"acidity":{"max":0.30},"fruitiness":{},"harvest":{},"cost":{}},"draws":[{"tank":"mild","liters":100},{"tank":"sharp","liters":20}],"blend":{"acidity":0.3000,"fruitiness":3.5000,"harvest":2025.8333,"cost":7.5000},"total_cost":900.00}}}
+
+A reservation ends when its order is poured or released. Release this one, since the later examples
+go on in the same terminal, and need its oil.
+
+    send '{"jsonrpc":"2.0","id":"r1","method":"release","params":{"order":"A-17"}}'
+    # {"jsonrpc":"2.0","id":"r1","result":true}
+
+## What you can rely on
+**These are proved,** for every message once it has been parsed:
+- Every recipe is in whole liters that add up to its target's volume, and meets all of that target's
+  ranges and limits. The search itself isn't proved. Each recipe is checked on every call, and it's
+  the check that's proved.
+- Accepted recipes never take more than a tank holds.
+- You get a smaller volume, a looser range or more tanks only by choosing that very alternative.
+- Oil is reserved only by an answer that accepts its recipe, and you're told only once that's saved.
+  A reservation is never edited, and its oil keeps its acidity, fruitiness and harvest.
+- A poured order can't be reserved or poured again until the 10,000th pour after it.
+
+**These are only tested:**
+- An offer is good: its recipe is cheap, `impossible` is true, and the alternatives are close to the
+  order. For a hard order that can be false, as [How good an offer is](#how-good-an-offer-is)
+  measures.
+- Every valid request is read correctly and answered, and an offer that's out of date is withdrawn
+  and followed by a new offer or a response.
+- The whole server behaves well when clients race, when it crashes or loses power, and at its
+  largest sizes.
+
+[The proofs and tests in detail](#the-proofs-and-tests-in-detail) has the rest, and says what the
+proofs assume. To run them all, use `stet prove --thorough` and `stet test --thorough --scripts`.
 
 ## The protocol
+A client calls these methods, and the server calls back on the same connection during a `blend`.
+
 | Method | Params | Result |
 |-|-|-|
 | `blend` | `order`, `target` | The reservation, once a callback's recipe is accepted |
@@ -47,8 +95,8 @@ Harvest is an average too, so half 2025 and half 2027 counts as 2026.
 back any oil that has been poured since, so change a price with `set_price`. For oil that leaves
 without an order, such as lees or a sample, say how much is going out with `draw_off`:
 
-    > {"jsonrpc":"2.0","id":"d1","method":"draw_off","params":{"tank":"sharp","liters":15}}
-    < {"jsonrpc":"2.0","id":"d1","result":true}
+    send '{"jsonrpc":"2.0","id":"d1","method":"draw_off","params":{"tank":"mild","liters":15}}'
+    # {"jsonrpc":"2.0","id":"d1","result":true}
 
 Its `liters` is a whole number from 1 to 10,000,000. The tank keeps its `oil`, and stays in `tanks`
 even with 0 liters. More than it holds is error 14. Reserved oil can't be drawn off: that's error 4,
@@ -94,8 +142,12 @@ Errors have JSON-RPC's own codes, or these:
 | | | 13 | No free oil fits the order's limits |
 | | | 14 | The tank doesn't hold that much |
 
-A tank or an order has at most 10,000,000 liters, and a line at most 4,096 bytes. A name is 1 to 64
-letters, digits, dots, dashes or underscores.
+A tank or an order has at most 10,000,000 liters, and an empty tank counts toward the 200. A name is
+1 to 64 ASCII letters, digits, dots, dashes or underscores. A line has at most 4,096 bytes, not
+counting its newline, and a longer one gets error -32600.
+
+The server exits with code 2 for a bad or missing option, 3 if another server is using its data, 4
+if that data is damaged, and 1 for any other failure.
 
 ## Limits on the draws
 A `target` may also have any of these, for a recipe that can be pumped and labeled:
@@ -106,11 +158,13 @@ A `target` may also have any of these, for a recipe that can be pumped and label
 | `max_tanks` | 1 to 200 | The recipe uses no more tanks than this |
 | `each_tank` | Ranges for `acidity`, `fruitiness` and `harvest` | Every tank that's used is itself inside them |
 
-With the two tanks above still full, one isn't enough for 150 liters. So the caller is offered 100
-liters, or two tanks, of which the dearer has to give 60 liters and not just 50.
+Neither of the two tanks above is enough for 150 liters. So this order is offered 100 liters, or two
+tanks, of which the dearer has to give 60 liters and not just 50. The second line declines.
 
-    > {"jsonrpc":"2.0","id":"b2","method":"blend","params":{"order":"A-18","target":{"liters":150,"min_draw":60,"max_tanks":1,"each_tank":{"harvest":{"min":2025}}}}}
-    < {"jsonrpc":"2.0","id":1,"method":"relax","params":{"call":"b2","order":"A-18","reason":"impossible","alternatives":[{"target":{"liters":100,…,"min_draw":60,"max_tanks":1,"each_tank":{…}},"draws":[{"tank":"sharp","liters":100}],…},{"target":{"liters":150,…,"min_draw":60,"max_tanks":2,"each_tank":{…}},"draws":[{"tank":"mild","liters":60},{"tank":"sharp","liters":90}],…}]}}
+    send '{"jsonrpc":"2.0","id":"b2","method":"blend","params":{"order":"A-18","target":{"liters":150,"min_draw":60,"max_tanks":1,"each_tank":{"harvest":{"min":2025}}}}}'
+    # {"jsonrpc":"2.0","id":2,"method":"relax","params":{"call":"b2","order":"A-18","reason":"impossible","alternatives":[{"target":{"liters":100,"acidity":{},"fruitiness":{},"harvest":{},"cost":{},"min_draw":60,"max_tanks":1,"each_tank":{"acidity":{},"fruitiness":{},"harvest":{"min":2025.00}}},"draws":[{"tank":"sharp","liters":100}],"blend":{"acidity":0.8000,"fruitiness":6.0000,"harvest":2025.0000,"cost":5.0000},"total_cost":500.00},{"target":{"liters":150,"acidity":{},"fruitiness":{},"harvest":{},"cost":{},"min_draw":60,"max_tanks":2,"each_tank":{"acidity":{},"fruitiness":{},"harvest":{"min":2025.00}}},"draws":[{"tank":"mild","liters":60},{"tank":"sharp","liters":90}],"blend":{"acidity":0.5600,"fruitiness":4.8000,"harvest":2025.4000,"cost":6.2000},"total_cost":930.00}]}}
+    send '{"jsonrpc":"2.0","id":2,"result":{"accept":false}}'
+    # {"jsonrpc":"2.0","id":"b2","error":{"code":10,"message":"the offer was declined"}}
 
 The limits are part of the target, and are saved with its reservation. `min_draw` and `each_tank`
 never give way. The alternatives are the largest smaller volume, then the looser ranges, and last the
@@ -120,18 +174,25 @@ tank is inside `each_tank` with `min_draw` liters free, the call ends with error
 ## How good an offer is
 The search is branch and bound. If that can't finish, it looks on the lattice of whole liters that
 exact values allow, and then moves one liter at a time from a rounded mix. With `min_draw` or
-`max_tanks`, a second tree chooses which tanks to use, first by groups of similar ones.
+`max_tanks`, it also chooses which tanks to use, first by groups of similar ones.
 
 The work for each order is limited, so the search can fall short, and **an offer doesn't say when it
 has.** A recipe can be dearer than it has to be, and an alternative can be left out, or ask for far
 more than it needs. It can also miss the order's own recipe, and then the `reason` is
-`search_limit`.
+`search_limit`. An exact value may get that even from a few tanks.
 
-`test/closest.py 40` measured that on the built server. It follows each offer with orders for a
-recipe 1% cheaper, a tighter range, a tank fewer, more liters and any alternative that's missing. If
-one of those is confirmed, the offer fell short, and if one gets `search_limit`, it's unknown. Only
-two larger volumes are ordered, so a volume that's too small may go unnoticed. The alternatives' own
-costs aren't compared.
+To repeat the measurements below, build the server and run the two scripts. They need Python 3, and
+start servers of their own. Each takes several minutes.
+
+    stet build
+    test/closest.py 40
+    test/ordinary.py 40
+
+`test/closest.py 40` measures how often an offer falls short. It follows each offer with orders for
+a recipe 1% cheaper, a tighter range, a tank fewer, more liters and any alternative that's missing.
+If one of those is confirmed, the offer fell short, and if one gets `search_limit`, it's unknown.
+Only two larger volumes are ordered, so a volume that's too small may go unnoticed. The
+alternatives' own costs aren't compared.
 
 | Orders | `search_limit` | Fell short | Unknown | Median time | Slowest |
 |-|-|-|-|-|-|
@@ -162,7 +223,8 @@ about 2 s.
 with split liters, which no recipe can beat. None of the 291 recipes was over 0.05% dearer, and the
 other 109 were truly `impossible`. The median time was 60 ms, and the slowest 1 s.
 
-## What's proved
+## The proofs and tests in detail
+### What's proved
 **Recipes** (src/recipe.stet, src/offer.stet, src/views.stet)
 - Every recipe is in whole liters that add up to its target's volume, names no tank twice, and has
   exact averages inside all of its ranges. It keeps its target's `min_draw`, `max_tanks` and
@@ -220,13 +282,13 @@ other 109 were truly `impossible`. The median time was 60 ms, and the slowest 1 
   rule out a panic on the way.
 - They trust Stet's store to keep the data, run one change at a time and save each one whole.
 
-## What's checked at run time
+### What's checked at run time
 Besides each of the search's answers, three of the proved rules are checked on every change, and
 nothing is saved if one is broken: the reserved totals move with the reservations, reserved oil
 stays the same oil, and no reservation is replaced. Totals that are already on disk aren't added up
 again when the server starts.
 
-## What's only tested
+### What's only tested
 - That small problems get the very cheapest recipe, and alternatives that relax no more than they
   must, however their oil is shared among tanks, and that `impossible` is true. Whole offers are
   compared with trying every mix, which covers the alternatives' order, how far each range gives
