@@ -1,9 +1,9 @@
 // Looks for answers by Lenstra's method, which suits a few sources with exact or narrow limits.
 //
-// Whole amounts that meet such limits lie far apart, on a slanted grid. Branching narrows
-// one amount at a time, and can spend all of its work between the grid's points. This finds the
-// grid's own short steps, such as 8 more of one source for 5 and 3 less of two others, and then
-// chooses how many of each to take. Like nudging, it can find an answer, but can't rule one out.
+// Whole amounts that meet such limits lie far apart, on a slanted grid. Branching narrows one
+// amount at a time, and can spend all of its work between the grid's points. This finds the grid's
+// own short steps, such as 8 more of one source for 5 and 3 less of two others, and then chooses
+// how many of each to take. Like nudging, it can find an answer, but can't rule one out.
 import ./problem {
   are_in_stock, dot, Goal, interval, least_cost_at, Limit, Problem, round_to_total, whole,
 }

@@ -14,6 +14,9 @@ pub data Problem { total: Int, stocks: List<Int>, costs: List<Int>, limits: List
 
 pub fn Problem.sources(self) -> List<Size> { List.filled_by(@stocks.size, source => source) }
 
+// Amounts that a problem allows, and what they cost.
+pub data Solution { amounts: List<Int>, cost: Int }
+
 pub type Goal = any_answer | cheapest
 
 // Whether an answer at this cost would be of no use, given the best so far.
@@ -27,8 +30,6 @@ pub type Outcome<T> = found(T) | impossible | gave_up
 pub spec fn are_in_stock(amounts: [Int], stocks: [Int]) -> Bool {
   amounts.size == stocks.size and every i in 0..amounts.size { amounts[i] <= max(stocks[i], 0) }
 }
-
-pub data Solution { amounts: List<Int>, cost: Int }
 
 pub fn Problem.allows(self, amounts: [Int]) -> Bool {
   claim if result { are_in_stock(amounts, @stocks) }

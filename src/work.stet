@@ -43,8 +43,8 @@ pub fn Budget.charge_for_a_nudge(edit self, moves_compared: Int) {
 
 const cells_to_set_up_a_pivot = 30
 const pivots_to_set_up_a_set = 10
-const sets_that_share = 8  // One set of sources may use an eighth of the cells that are left.
-const cells_per_move = 8   // Its nudging gets a move for every eight of those.
+const sets_that_share = 8  // A set of sources gets a share of an eighth of the cells that are left.
+const cells_per_move = 8   // Its nudging gets a move for every eight cells of that share.
 
 fn cells_per_pivot(sources: Size) -> Int { sources + cells_to_set_up_a_pivot }
 
@@ -53,7 +53,8 @@ pub fn Budget.charge_in_cells(edit self, pivots: Int, sources: Size) {
 }
 
 // The budget for finding the amounts of one set of this many sources. Branching and the lattice
-// each get the whole share, since the lattice only runs once branching has failed to finish.
+// each get the whole share, since the lattice only runs if branching can't finish, usually because
+// it has spent its own. So a hard set can be charged about two shares.
 pub fn Budget.share_for_a_set(self, sources: Size) -> Budget {
   width = cells_per_pivot(sources)
   pivots = max(@cells / sets_that_share / width, 1)
