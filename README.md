@@ -182,7 +182,7 @@ more than it needs. It can also miss the order's own recipe, and then the `reaso
 `search_limit`. An exact value may get that even from a few tanks.
 
 To repeat the measurements below, build the server and run the two scripts. They need Python 3, and
-start servers of their own. Each takes several minutes.
+start servers of their own. The first takes about a quarter of an hour, and the second five minutes.
 
     stet build
     test/closest.py 40
